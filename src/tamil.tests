@@ -1,0 +1,68 @@
+fn spelled_out(typed: Str) -> Text {
+  Word(typed).letters.map(letter => Word { letters: [letter] }.text()).join(" ")
+}
+
+test "a word is split into whole letters" {
+  expect spelled_out("தமிழ்") == "த மி ழ்"
+  expect spelled_out("எஃகு") == "எ ஃ கு"
+  expect spelled_out("பொங்கல்") == "பொ ங் க ல்"
+  expect spelled_out("லக்ஷ்மி") == "ல க்ஷ் மி"
+  expect spelled_out("ஸ்ரீரங்கம்") == "ஸ்ரீ ர ங் க ம்"
+  expect spelled_out("இஸ்ரேல்") == "இ ஸ் ரே ல்"
+}
+
+test "a stray sign or another script is kept, so that it's marked wrong" {
+  expect spelled_out("\u{bc6}கா") == "\u{bc6} கா"
+  expect spelled_out("கா\u{bbe}டு") == "கா\u{bbe} டு"
+  expect spelled_out("kaடல்") == "k a ட ல்"
+}
+
+test "spaces, punctuation and invisible characters are ignored" {
+  expect Word("\u{feff} தமிழ்\u{200c}\u{a0}நாடு.\n") == Word("தமிழ்நாடு")
+  expect Word(each("", " ", "-", "?", "\u{200b}")).is_blank()
+}
+
+test "both encodings of shri are one letter" {
+  expect Word("\u{bb6}\u{bcd}\u{bb0}\u{bc0}") == Word("\u{bb8}\u{bcd}\u{bb0}\u{bc0}")
+}
+
+test "look-alikes are different letters" {
+  expect Word("கெள") != Word("கௌ")
+  expect Word("அவ\u{bbe}\u{bcd}") != Word("அவர்")
+}
+
+// Each way to store each letter, with the Grantha ones. This doesn't use the library's tables.
+fn alphabet() -> List<List<Text>> {
+  var letters: List<List<Text>> = [["\u{b94}", "\u{b92}\u{bd7}"], ["ஸ்ரீ", "ஶ்ரீ"]]
+  for vowel in "அ ஆ இ ஈ உ ஊ எ ஏ ஐ ஒ ஓ ஃ".words() { letters.push([vowel]) }
+  for base in "க ங ச ஞ ட ண த ந ப ம ய ர ல வ ழ ள ற ன ஜ ஶ ஷ ஸ ஹ க்ஷ".words() {
+    letters.push([base])
+    for sign in "\u{bcd}\u{bbe}\u{bbf}\u{bc0}\u{bc1}\u{bc2}\u{bc6}\u{bc7}\u{bc8}".chars {
+      letters.push(["{base}{sign}"])
+    }
+
+    letters.push(["{base}\u{bca}", "{base}\u{bc6}\u{bbe}"])
+    letters.push(["{base}\u{bcb}", "{base}\u{bc7}\u{bbe}"])
+    letters.push(["{base}\u{bcc}", "{base}\u{bc6}\u{bd7}"])
+  }
+
+  letters
+}
+
+test "every encoding of every letter is that one letter, even with joiners inside it" {
+  for encodings in alphabet() {
+    for stored in encodings {
+      with_joiners = stored.char_list().map(char => "{char}").join("\u{200d}")
+      expect Word(stored).letters == [encodings[0].char_list()]
+      expect Word(with_joiners) == Word(stored)
+    }
+  }
+}
+
+test "no two letters of the alphabet are taken for each other" {
+  expect Set.of(alphabet().map(encodings => Word(encodings[0]))).size == 247 + 6 * 13 + 1
+}
+
+test "a word's text reads back as the same word" (typed: Text) {
+  expect Word(Word(typed).text()) == Word(typed)
+}
