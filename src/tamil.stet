@@ -31,7 +31,7 @@ pub proof fn equivalent_encodings_are_one_word(a: Str, b: Str) {
 // Spaces, and the joiners and marks that keyboards add without showing them.
 pub fn is_invisible(char: Char) -> Bool { char.is_space() or unicode.is_default_ignorable(char) }
 
-fn is_punctuation(char: Char) -> Bool { unicode.category(char).label.starts_with("P") }
+pub fn is_punctuation(char: Char) -> Bool { unicode.category(char).label.starts_with("P") }
 
 // A vowel sign, the pulli, or another script's combining mark.
 fn is_sign(char: Char) -> Bool { unicode.category(char).label.starts_with("M") }

@@ -1,0 +1,29 @@
+fn subscriber(typed: Str) -> Subscriber { Subscriber.read(typed) else panic("it isn't blank") }
+
+test "a subscriber is the same however their number is typed" {
+  expect subscriber(each("MD107", " md-107 ", "MD ௧௦௭", "M\u{200b}D/107", "ＭＤ107")).number
+    == "MD107"
+  expect subscriber(each("42", "0042", "௦௪௨")).number == "42"
+  expect Subscriber.read(each("", " ", "-")) is none
+}
+
+test "different subscribers aren't run together" {
+  expect subscriber(each("12/345", "12 -- 345")).number == "12-345"
+  expect subscriber("123/45").number == "123-45"
+  expect subscriber("000").number == "0"
+}
+
+test "each subscriber's earliest entries count" {
+  var mailbag = Mailbag(2)
+  for line, sender in ["a1", "b2", "A1", "A-1", "b2", "a1"] {
+    mailbag.add(subscriber(sender), Entry { line, name: "", answers: [] })
+  }
+
+  lines = mailbag.bundles.map(
+    (_, bundle) => (
+      bundle.counted.map(entry => entry.line),
+      bundle.over_limit.map(entry => entry.line),
+    )
+  )
+  expect lines == [([0, 2], [3, 5]), ([1, 4], [])]
+}
