@@ -1,0 +1,51 @@
+// One week's contest, from its entries to what each subscriber has won.
+import ./mailbag { Bundle, Mailbag, Subscriber }
+import ./marking { Clue }
+import ./prizes { Rupees, Shares, Tier }
+
+// `added` is the new money in the fund, without what the last contest carried over.
+pub data Contest { name: Text, added: Rupees, shares: Shares, clues: List<Clue>, mail: Mailbag }
+
+pub data Player { subscriber: Subscriber, name: Text, score: Int, prize: Rupees }
+
+pub type Outcome {
+  pub readonly fund: Rupees,
+  pub readonly tiers: List<Tier>,
+  pub readonly players: List<Player>,
+  pub readonly carryover: Rupees,
+}
+  claim @players.sum(player => player.prize) + @carryover == @fund
+  claim every me in @players {
+    every you in @players {
+      (if me.score == you.score { me.prize == you.prize })
+        and (if me.score > you.score { me.prize >= you.prize })
+    }
+  }
+
+fn best_score(clues: [Clue], bundle: Bundle) -> Int {
+  claim every entry in bundle.counted { marking.score(clues, entry.answers) <= result }
+  claim any entry in bundle.counted { marking.score(clues, entry.answers) == result }
+
+  bundle.counted.map(entry => marking.score(clues, entry.answers)).max()
+    else panic("a bundle has a counted entry")
+}
+
+pub fn Contest.judge(self, brought_forward: Rupees) -> Outcome {
+  require @added <= Int.max_value() - brought_forward
+  claim result.fund == @added + brought_forward
+
+  // Everyone who entered is there once, so nobody is left out or paid twice.
+  claim result.players.map(player => player.subscriber) == @mail.bundles.keys()
+
+  fund = @added + brought_forward
+  unpaid = @mail.bundles.map((subscriber, bundle) => {
+    Player { subscriber, name: bundle.name(), score: best_score(@clues, bundle), prize: 0 }
+  })
+
+  division = prizes.divide(fund, @shares, unpaid.map(player => player.score))
+  players = unpaid.map(player => {
+    Player { ..player, prize: prizes.prize_for(division.tiers, player.score) }
+  })
+
+  Outcome { fund, tiers: division.tiers, players, carryover: division.carryover }
+}
