@@ -28,6 +28,10 @@ pub proof fn equivalent_encodings_are_one_word(a: Str, b: Str) {
   claim Word(a) == Word(b)
 }
 
+pub fn is_all_tamil(typed: Str) -> Bool {
+  typed.char_list().all(char => unicode.script(char) == :tamil or is_invisible(char))
+}
+
 // Spaces, and the joiners and marks that keyboards add without showing them.
 pub fn is_invisible(char: Char) -> Bool { char.is_space() or unicode.is_default_ignorable(char) }
 

@@ -1,0 +1,117 @@
+// Reads the editor's files. Money depends on them, so a mistake is refused and never skipped.
+import unicode
+import ./mailbag { Entry, EntryLimit, Mailbag, Subscriber }
+import ./marking { Clue, Ruling, Solution }
+import ./prizes { Percent, Rupees, Shares }
+import ./sheet { Row, Sheet }
+import ./tamil { Word }
+
+// A row of contests.csv.
+pub data Terms { name: Text, added: Rupees, shares: Shares, entry_limit: EntryLimit }
+
+pub fn read_contests(text: Str) -> List<Terms> {
+  listed = Sheet.read(text)
+  name_at = listed.column("contest")
+  fund_at = listed.column("fund")
+  shares_at = listed.column("shares")
+  limit_at = listed.column("entry_limit")
+
+  var contests = List<Terms>(), names = Set<Text>()
+  for row in listed.rows {
+    name = row.cells[name_at]
+    if name is "" | "." | ".." or name.has('/') {
+      fail row.problem("a contest must be named as its folder is")
+    }
+
+    if not names.add(unicode.name_key(name)) { fail row.problem("{name} is listed twice") }
+    added = read_rupees(row.cells[fund_at])
+      else fail row.problem("the fund must be whole rupees, such as 25000")
+    shares = read_shares(row.cells[shares_at])
+      else fail row.problem("the shares must be percentages that add up to 100, such as 50 30 20")
+    entry_limit = read_entry_limit(row.cells[limit_at])
+      else fail row.problem("the entry limit must be 1 or more")
+    contests.push(Terms { name, added, shares, entry_limit })
+  }
+
+  contests
+}
+
+fn read_rupees(cell: Str) -> Rupees? { Rupees.of(try cell.to_int()) }
+fn read_entry_limit(cell: Str) -> EntryLimit? { EntryLimit.of(try cell.to_int()) }
+
+fn read_shares(cell: Str) -> Shares? {
+  var shares = List<Percent>()
+  for word in cell.words() { shares.push(try Percent.of(try word.to_int())) }
+  Shares.of(shares)
+}
+
+pub fn read_key(text: Str) -> List<Clue> {
+  key = Sheet.read(text)
+  label_at = key.column("clue")
+  answers_at = key.column("answers")
+  spellings_at = key.column("spellings")
+  withdrawn_at = key.column("withdrawn")
+
+  var clues = List<Clue>(), headings = Set<Text>()
+  for row in key.rows {
+    label = row.cells[label_at]
+    heading = unicode.name_key(label)
+    if heading is "" | "subscriber" | "name" {
+      fail row.problem("a clue can't be called \"{label}\"")
+    }
+
+    if not headings.add(heading) { fail row.problem("clue {label} is listed twice") }
+    ruling: Ruling = match row.cells[withdrawn_at].lower_ascii() {
+      "yes" | "ஆம்" => :withdrawn
+      "" | "no" | "இல்லை" => :stands(read_solution(row, answers_at, spellings_at))
+      else => fail row.problem("withdrawn must be yes, no or empty")
+    }
+
+    clues.push(Clue { label, ruling })
+  }
+
+  if clues.is_empty() {
+    fail sheet.Problem { line: 1, message: "there are no clues" }
+  }
+
+  clues
+}
+
+fn read_solution(row: Row, answers_at: Size, spellings_at: Size) -> Solution {
+  answers = read_words(row, answers_at)
+  if answers.is_empty() { fail row.problem("the clue has no answer") }
+  Solution { words: answers + read_words(row, spellings_at) }
+}
+
+// A word in an old font's encoding, or two with a comma between them, would mark everyone wrong.
+fn read_words(row: Row, column: Size) -> List<Word> {
+  var words = List<Word>()
+  for typed in row.cells[column].split('|') {
+    if not tamil.is_all_tamil(typed) {
+      fail row.problem("\"{typed}\" must be in Tamil letters only, with | between answers")
+    }
+
+    word = Word(typed)
+    if not word.is_blank() { words.push(word) }
+  }
+
+  words
+}
+
+pub fn read_entries(text: Str, clues: [Clue], limit: EntryLimit) -> Mailbag {
+  entries = Sheet.read(text)
+  subscriber_at = entries.column("subscriber")
+  name_at = entries.find_column("name")
+  answer_columns = clues.map(clue => entries.column(clue.label))
+
+  var mail = Mailbag(limit)
+  for row in entries.rows {
+    sender =
+      Subscriber.read(row.cells[subscriber_at]) else fail row.problem("the entry has no subscriber")
+    name = if name_at is some(at) { row.cells[at][..] } else { "" }
+    answers = answer_columns.map(at => Word(row.cells[at]))
+    mail.add(sender, Entry { line: row.line, name, answers })
+  }
+
+  mail
+}

@@ -1,0 +1,68 @@
+import ./sheet { Problem }
+
+fn contests(rows: Str) -> List<Terms> { read_contests("contest,fund,shares,entry_limit\n{rows}") }
+fn key(rows: Str) -> List<Clue> { read_key("clue,answers,spellings,withdrawn\n{rows}") }
+fn entries(text: Str) -> Mailbag { read_entries(text, key("1A,கடல்,,\n2D,மலை,,"), 2) }
+
+fn refusal<T: Owned>(read_file: fn() -> T fails Problem) -> Text {
+  _ = read_file() catch problem { return "{problem.line}: {problem.message}" }
+  "accepted"
+}
+
+test "a contest's terms are read" {
+  expect contests("வாரம் 1, 25000 ,50 30 20,3")
+    == [Terms { name: "வாரம் 1", added: 25000, shares: [50, 30, 20], entry_limit: 3 }]
+}
+
+test "wrong terms are refused" {
+  for fund in ["", "-1", "10.50", "9223372036854775808"] {
+    expect refusal(() => contests("a,{fund},100,1")).starts_with("2: the fund must")
+  }
+
+  for shares in ["", "50 30", "60 50", "100 0", "110 -10"] {
+    expect refusal(() => contests("a,1,{shares},1")).starts_with("2: the shares must")
+  }
+
+  expect refusal(() => contests("a,1,100,0")) == "2: the entry limit must be 1 or more"
+  expect refusal(() => contests("../a,1,100,1")) == "2: a contest must be named as its folder is"
+  expect refusal(() => contests("a,1,100,1\nA,1,100,1")) == "3: A is listed twice"
+}
+
+test "a key has answers, spellings and withdrawn clues" {
+  words = [Word("ஐயா"), Word("அப்பா"), Word("அய்யா")]
+  expect key("1,ஐயா | அப்பா,அய்யா,no\n2,,,Yes") == [
+    Clue { label: "1", ruling: :stands(Solution { words }) },
+    Clue { label: "2", ruling: :withdrawn },
+  ]
+}
+
+test "a wrong key is refused" {
+  expect refusal(() => key("")) == "1: there are no clues"
+  expect refusal(() => key("1,,அய்யா,")) == "2: the clue has no answer"
+  expect refusal(() => key("1,பூ,,maybe")) == "2: withdrawn must be yes, no or empty"
+  expect refusal(() => key("1a,பூ,,\n1A,பூ,,")) == "3: clue 1A is listed twice"
+  expect refusal(() => key("Name,பூ,,")) == "2: a clue can't be called \"Name\""
+  expect refusal(() => key("1,{each("பூ/மலர்", "fly;")},,")).contains("in Tamil letters only")
+  expect refusal(() => read_key("clue,answers,spellings,withdrwan\n1,பூ,,yes"))
+    == "1: no column is headed \"withdrawn\""
+}
+
+test "entries are read by heading, as a spreadsheet saves them" {
+  mail = entries("\u{feff}2d,Town, Subscriber ,1a,Name\r\n,,,,\r\nமழை,\"Salem, TN\",7,,மீனா\r\n")
+  expect mail.bundles.values().map(bundle => bundle.counted)
+    == [[Entry { line: 3, name: "மீனா", answers: [Word(""), Word("மழை")] }]]
+}
+
+test "a damaged entry is refused, and not skipped" {
+  expect refusal(() => entries("")) == "1: no column is headed \"subscriber\""
+  expect refusal(() => entries("subscriber,1A\n7,கடல்")) == "1: no column is headed \"2D\""
+  expect refusal(() => entries("subscriber,1A,2D\n,கடல்,மலை")) == "2: the entry has no subscriber"
+  expect refusal(() => entries("subscriber,1A,2D\n7,கடல்")).starts_with("2: ")
+  expect refusal(() => entries("subscriber,1A,2D\n7,\"கடல்,மலை\n8,,")) == "2: a quote isn't closed"
+}
+
+test "no text makes a reader panic" (cell: Text) {
+  _ = refusal(() => contests("{cell},{cell},{cell},{cell}"))
+  _ = refusal(() => key("1,{cell},{cell},"))
+  _ = refusal(() => entries("subscriber,1A,2D\n{cell},{cell},{cell}"))
+}
