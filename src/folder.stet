@@ -1,0 +1,45 @@
+// Reads a season's folder, and plays its contests in order.
+import io
+import ./contest { Contest, Outcome }
+import ./inputs { Terms }
+import ./season { Season }
+import ./sheet { Problem }
+
+// Why the folder can't be judged, in words for the editor.
+pub data BadInput { message: Text }
+
+// A contest, and the season as it stood once that contest was judged.
+pub data Results { week: Contest, so_far: Season } where so_far.outcomes.size > 0
+
+pub fn Results.outcome(self) -> read Outcome { @so_far.outcomes[@so_far.outcomes.size - 1] }
+
+// Stops at the contest that's named, or else the last. Later ones needn't have their files yet.
+pub fn judge(folder: Path, wanted: Str?) -> Results {
+  listed = read_file("{folder}/contests.csv", text => inputs.read_contests(text))
+  last = listed.find_last_where(terms => wanted is none or wanted == terms.name[..])
+    else fail BadInput { message: "contests.csv doesn't list {wanted else "any contest"}" }
+
+  var so_far = Season()
+  for terms in listed[..last] { _ = play(edit so_far, folder, terms) }
+  week = play(edit so_far, folder, listed[last])
+  Results { week, so_far }
+}
+
+fn play(edit so_far: Season, folder: Path, terms: Terms) -> Contest {
+  clues = read_file("{folder}/{terms.name}/key.csv", text => inputs.read_key(text))
+  mail = read_file("{folder}/{terms.name}/entries.csv", text => {
+    inputs.read_entries(text, clues, terms.entry_limit)
+  })
+
+  week = Contest { name: terms.name, added: terms.added, shares: terms.shares, clues, mail }
+  so_far.play(week) catch season.FundsTooLarge(_) {
+    fail BadInput { message: "the funds up to {terms.name} are too large to add up" }
+  }
+
+  week
+}
+
+fn read_file<T: Owned>(path: Path, parse: fn(Str) -> T fails Problem) -> T {
+  text = io.read_text(path) catch e { fail BadInput { message: "{e.unquoted()}" } }
+  parse(text) catch e { fail BadInput { message: "{path}:{e.line}: {e.message}" } }
+}

@@ -1,0 +1,73 @@
+// Lays out the results for the editor. Terminals disagree about how wide Tamil text is, so it goes
+// in the last column of a table.
+import unicode
+import ./contest { Contest, Outcome }
+import ./folder { Results }
+import ./prizes { Rupees }
+
+pub fn full_report(results: Results) -> Text {
+  [overview(results.week), prize_tiers(results.week, results.outcome())].join("\n")
+}
+
+// Groups digits in lakhs and crores.
+fn rupees(amount: Rupees) -> Text {
+  var left: Int = amount, groups = "", width = 3
+  while left >= 10.pow(width) {
+    groups = ",{(left % 10.pow(width)).zero_pad(width)}{groups}"
+    left /= 10.pow(width)
+    width = 2
+  }
+
+  "₹{left}{groups}"
+}
+
+expect [0, 999, 1000, 99_999, 100_000, 120_304_005].map(amount => rupees(amount))
+  == ["₹0", "₹999", "₹1,000", "₹99,999", "₹1,00,000", "₹12,03,04,005"]
+
+fn overview(week: Contest) -> Text {
+  var counted = 0, over_limit = 0
+  for _, bundle in week.mail.bundles {
+    counted += bundle.counted.size
+    over_limit += bundle.over_limit.size
+  }
+
+  withdrawn = week.clues.filter(clue => clue.ruling is :withdrawn).map(clue => clue.label)
+  rows: List<List<Text>> = [
+    ["Contest", week.name],
+    ["Subscribers", "{week.mail.bundles.size}"],
+    ["Entries", "{counted} counted, {over_limit} over the limit of {week.mail.limit} each"],
+    ["Full marks", "{week.clues.sum(clue => clue.full_marks())}"],
+    ["Withdrawn clues", if withdrawn.is_empty() { "none" } else { withdrawn.join(", ") }],
+  ]
+  unicode.format_table(rows, [])
+}
+
+fn prize_tiers(week: Contest, outcome: Outcome) -> Text {
+  var tiers: List<List<Text>> = [["Tier", "Share", "Score", "Winners", "Each", "Total"]]
+  for at, share in week.shares {
+    tier = outcome.tiers.get(at) else {
+      tiers.push(["{at + 1}", "{share}%", "-", "0", "-", rupees(0)])
+      continue
+    }
+
+    total = rupees(tier.winners * tier.prize)
+    tiers.push([
+      "{at + 1}",
+      "{share}%",
+      "{tier.score}",
+      "{tier.winners}",
+      rupees(tier.prize),
+      total,
+    ])
+  }
+
+  account: List<List<Text>> = [
+    ["Brought forward", rupees(outcome.fund - week.added)],
+    ["Added", rupees(week.added)],
+    ["Fund", rupees(outcome.fund)],
+    ["Prizes", rupees(outcome.players.sum(player => player.prize))],
+    ["Carried over", rupees(outcome.carryover)],
+  ]
+  tier_table = unicode.format_table(tiers, [:right; 6])
+  "PRIZES\n{tier_table}\n{unicode.format_table(account, [:left, :right])}"
+}
