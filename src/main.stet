@@ -12,13 +12,22 @@ data Options {
 }
 
 type Command =
-  | report(season: cli.File)  // print the prize tiers
+  | report(season: cli.File, Lengths)  // print prize tiers, standings and common wrong answers
+
+data Lengths {
+  leaders: report.RowCount = 10,  // list the standings down to this rank
+  wrong: report.RowCount = 3,     // list this many wrong answers to each clue
+}
 
 Options is cli.Cli { contest as "--contest NAME", command as "COMMAND" }
+Lengths is cli.Cli
 
 fn output(options: Options) -> Text {
   match options.command {
-    :report(season) => report.full_report(folder.judge(season.path(), options.contest))
+    :report(season, lengths) => {
+      results = folder.judge(season.path(), options.contest)
+      report.full_report(results, lengths.leaders, lengths.wrong)
+    }
   }
 }
 

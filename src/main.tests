@@ -29,6 +29,17 @@ test "the report is on the last contest" with scenarios {
   })
 }
 
+test "shorter lists keep tied leaders, and say how many wrong answers they leave out"
+    with scenarios {
+  with_example(() => {
+    short = run_command("report s --leaders 1 --wrong 1").stdout
+    expect short.contains("S101") and short.contains("S102") and not short.contains("S103")
+    expect short.contains("மலை: மழை (2) and 1 more\n")
+    expect run_command("report s --wrong {Int.max_value()}").stdout == example_report
+    expect run_command("report s --leaders 0").exit_code == 2
+  })
+}
+
 test "an earlier contest is judged without the later ones" with scenarios {
   with_example(() => {
     write_file("s/week-2/key.csv", "")

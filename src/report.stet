@@ -3,10 +3,19 @@
 import unicode
 import ./contest { Contest, Outcome }
 import ./folder { Results }
+import ./mistakes { WrongAnswer }
 import ./prizes { Rupees }
+import ./season { Season }
 
-pub fn full_report(results: Results) -> Text {
-  [overview(results.week), prize_tiers(results.week, results.outcome())].join("\n")
+pub type RowCount = Int where it >= 1
+
+pub fn full_report(results: Results, leaders: RowCount, wrong_answers: RowCount) -> Text {
+  [
+    overview(results.week),
+    prize_tiers(results.week, results.outcome()),
+    standings(results.so_far, leaders),
+    hardest_clues(results.week, wrong_answers),
+  ].join("\n")
 }
 
 // Groups digits in lakhs and crores.
@@ -70,4 +79,39 @@ fn prize_tiers(week: Contest, outcome: Outcome) -> Text {
   ]
   tier_table = unicode.format_table(tiers, [:right; 6])
   "PRIZES\n{tier_table}\n{unicode.format_table(account, [:left, :right])}"
+}
+
+// Cutting by rank, and not by row, never lists one subscriber and leaves out their equal.
+fn standings(so_far: Season, last_rank: RowCount) -> Text {
+  var rows: List<List<Text>> = [["Rank", "Score", "Contests", "Won", "Subscriber", "Name"]]
+  for leader in so_far.standings() {
+    if leader.rank > last_rank { break }
+    rows.push([
+      "{leader.rank}",
+      "{leader.score}",
+      "{leader.contests}",
+      rupees(leader.won),
+      leader.subscriber.number,
+      leader.name,
+    ])
+  }
+
+  played = so_far.outcomes.size.with_noun("contest", "contests")
+  "SEASON STANDINGS after {played}\n{unicode.format_table(rows, [:right; 4])}"
+}
+
+fn hardest_clues(week: Contest, shown: RowCount) -> Text {
+  var rows: List<List<Text>> = [["Clue", "Fooled", "Blank", "Answer: commonest wrong answers"]]
+  for clue in mistakes.by_clue(week) {
+    answers = "{clue.answer}: {commonest(clue.wrong_answers, shown)}"
+    rows.push([clue.label, "{clue.fooled}", "{clue.blank}", answers])
+  }
+
+  "CLUES THAT FOOLED MOST PEOPLE\n{unicode.format_table(rows, [:left, :right, :right])}"
+}
+
+fn commonest(answers: [WrongAnswer], shown: RowCount) -> Text {
+  if answers.is_empty() { return "none" }
+  listed = answers.first_items(shown).map(answer => "{answer.text} ({answer.people})").join(", ")
+  if answers.size > shown { "{listed} and {answers.size - shown} more" } else { listed }
 }
