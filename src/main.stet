@@ -4,6 +4,7 @@ import io
 import system
 import ./folder
 import ./report
+import ./winners
 
 // Marks a Tamil word puzzle contest, and divides its prizes.
 data Options {
@@ -13,6 +14,7 @@ data Options {
 
 type Command =
   | report(season: cli.File, Lengths)  // print prize tiers, standings and common wrong answers
+  | winners(season: cli.File)          // print who is paid what, as CSV
 
 data Lengths {
   leaders: report.RowCount = 10,  // list the standings down to this rank
@@ -28,6 +30,7 @@ fn output(options: Options) -> Text {
       results = folder.judge(season.path(), options.contest)
       report.full_report(results, lengths.leaders, lengths.wrong)
     }
+    :winners(season) => winners.as_csv(folder.judge(season.path(), options.contest).outcome())
   }
 }
 

@@ -65,3 +65,25 @@ test "a mistake is reported with its place, and no results are printed" with sce
     expect run_command("report s") == refused("contests.csv doesn't list any contest")
   })
 }
+
+test "the winners are listed with their prizes" with scenarios {
+  expected = """
+    subscriber,name,score,prize
+    S102,முருகன்,8,6000
+    S101,மீனா,7,1800
+    S105,யாழினி,7,1800
+    S103,கயல்,6,1800
+
+    """
+  with_example(() => {
+    expect run_command("winners s") == CommandResult { stdout: expected }
+  })
+}
+
+test "a reader's name can't run as a formula or control the terminal" with scenarios {
+  with_example(() => {
+    write_file("s/week-2/entries.csv", entries_2.replace("முருகன்", "=A1\u{1b}[2J"))
+    expect run_command("winners s").stdout.contains("'=A1\u{fffd}[2J")
+    expect run_command("report s").stdout.contains("=A1\u{fffd}[2J")
+  })
+}
