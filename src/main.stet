@@ -3,6 +3,7 @@ import cli
 import io
 import system
 import ./folder
+import ./mark_sheet
 import ./report
 import ./winners
 
@@ -13,8 +14,9 @@ data Options {
 }
 
 type Command =
-  | report(season: cli.File, Lengths)  // print prize tiers, standings and common wrong answers
-  | winners(season: cli.File)          // print who is paid what, as CSV
+  | report(season: cli.File, Lengths)          // print prizes, standings and wrong answers
+  | winners(season: cli.File)                  // print who is paid what, as CSV
+  | marks(season: cli.File, subscriber: Text)  // print how a subscriber's entries were marked
 
 data Lengths {
   leaders: report.RowCount = 10,  // list the standings down to this rank
@@ -31,6 +33,9 @@ fn output(options: Options) -> Text {
       report.full_report(results, lengths.leaders, lengths.wrong)
     }
     :winners(season) => winners.as_csv(folder.judge(season.path(), options.contest).outcome())
+    :marks(season, subscriber) => {
+      mark_sheet.for_subscriber(folder.judge(season.path(), options.contest), subscriber)
+    }
   }
 }
 

@@ -87,3 +87,33 @@ test "a reader's name can't run as a formula or control the terminal" with scena
     expect run_command("report s").stdout.contains("=A1\u{fffd}[2J")
   })
 }
+
+test "a subscriber's marks are shown entry by entry" with scenarios {
+  expected = """
+    Contest     week-2
+    Subscriber  S103
+    Score       6
+    Prize       ₹1,800
+
+    The entry on line 4 scores 6
+    Clue  Marks      Letters
+    1     3 of 4     போ ங் க ல்
+    2     2 of 2     ஐ யா
+    3     1 of 2     ம ழை
+    4     withdrawn  க ட ல்
+
+    The entry on line 6 scores 4
+    Clue  Marks      Letters
+    1     3 of 4     போ ங் க ல்
+    2     0 of 2     -
+    3     1 of 2     ம ழை
+    4     withdrawn  க ட ல்
+
+    The entry on line 7 is over the limit
+
+    """
+  with_example(() => {
+    expect run_command("marks s s103") == CommandResult { stdout: expected }
+    expect run_command("marks s S105 --contest week-1") == refused("S105 has no entry in week-1")
+  })
+}

@@ -19,7 +19,7 @@ pub fn full_report(results: Results, leaders: RowCount, wrong_answers: RowCount)
 }
 
 // Groups digits in lakhs and crores.
-fn rupees(amount: Rupees) -> Text {
+pub fn rupees(amount: Rupees) -> Text {
   var left: Int = amount, groups = "", width = 3
   while left >= 10.pow(width) {
     groups = ",{(left % 10.pow(width)).zero_pad(width)}{groups}"

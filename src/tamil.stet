@@ -13,9 +13,10 @@ pub fn Word.new(typed: Str) -> Word {
 
 pub fn Word.is_blank(self) -> Bool { @letters.is_empty() }
 
-pub fn Word.text(self) -> Text {
+pub fn Word.text(self, between: Str = "") -> Text {
   var text = ""
-  for letter in @letters {
+  for at, letter in @letters {
+    if at > 0 { text.add(between) }
     for char in letter { text.push_char(char) }
   }
 

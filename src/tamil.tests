@@ -1,6 +1,4 @@
-fn spelled_out(typed: Str) -> Text {
-  Word(typed).letters.map(letter => Word { letters: [letter] }.text()).join(" ")
-}
+fn spelled_out(typed: Str) -> Text { Word(typed).text(between: " ") }
 
 test "a word is split into whole letters" {
   expect spelled_out("தமிழ்") == "த மி ழ்"
