@@ -1,0 +1,170 @@
+#!/usr/bin/env python3
+"""Runs $PROGRAM on a generated season, and compares its results with a plain model's.
+
+The model never normalizes or splits text. It works on tuples of letters, which are only given
+their assorted encodings as the files are written.
+
+Usage: season.py [CONTESTS ENTRIES_PER_CONTEST]
+"""
+import csv
+import os
+import random
+import subprocess
+import sys
+import time
+from collections import Counter, defaultdict
+
+CLUES = 15
+
+# Each letter's usual encoding, and all that it may be stored as.
+SIGNS = [[sign] for sign in ["", *"\u0bcd\u0bbe\u0bbf\u0bc6\u0bc7"]] + [
+    ["\u0bca", "\u0bc6\u0bbe"],
+    ["\u0bcb", "\u0bc7\u0bbe", "\u0bc7\u200d\u0bbe"],
+    ["\u0bcc", "\u0bc6\u0bd7"],
+]
+ENCODINGS = {
+    base + signs[0]: [base + sign for sign in signs]
+    for base in ["க", "ழ", "ள", "க்ஷ"]
+    for signs in SIGNS
+}
+ENCODINGS["ஔ"] = ["\u0b94", "\u0b92\u0bd7"]
+ENCODINGS["ஸ்ரீ"] = ["ஸ்ரீ", "ஶ்ரீ"]
+LETTERS = list(ENCODINGS)
+
+rng = random.Random(1)
+
+
+def random_word():
+    return tuple(rng.choices(LETTERS, k=rng.randint(1, 7)))
+
+
+def stored(word):
+    padding = rng.choice(["", " ", "\u200c"])
+    return "".join(rng.choice(ENCODINGS[letter]) for letter in word) + padding
+
+
+def attempt(words, skill):
+    word = rng.choice(words)
+    if rng.random() < skill:
+        return word
+    at, letter = rng.randrange(len(word)), (rng.choice(LETTERS),)
+    before, after = word[:at], word[at + 1:]
+    return rng.choice([(), before + letter + after, before + after, word + letter])
+
+
+def write_csv(path, rows):
+    os.makedirs(os.path.dirname(path), exist_ok=True)
+    with open(path, "w", encoding="utf-8-sig", newline="") as file:
+        csv.writer(file).writerows(rows)
+
+
+def write_contest(name, entry_count):
+    """Returns the accepted words of each clue that stands, and the entries."""
+    key = {clue: [random_word() for _ in range(rng.randint(1, 3))] for clue in range(CLUES)}
+    withdrawn = rng.sample(range(CLUES), rng.randint(0, 2))
+    write_csv(f"season/{name}/key.csv", [["clue", "answers", "spellings", "withdrawn"]] + [
+        [clue, "|".join(map(stored, words[:2])), "|".join(map(stored, words[2:])),
+         "yes" if clue in withdrawn else ""]
+        for clue, words in key.items()
+    ])
+
+    entries = []
+    for _ in range(entry_count):
+        sender, skill = f"S{rng.randint(0, entry_count // 2)}", rng.random()
+        entries.append((sender, [attempt(words, skill) for words in key.values()]))
+    write_csv(f"season/{name}/entries.csv", [["subscriber", *key]] + [
+        [sender.replace("S", rng.choice(["S", "s-"])), *map(stored, answers)]
+        for sender, answers in entries
+    ])
+    return {clue: words for clue, words in key.items() if clue not in withdrawn}, entries
+
+
+def marks(answer, words):
+    if answer in words:
+        return len(words[0])
+    in_place = max(sum(a == b for a, b in zip(answer, word)) for word in words)
+    return min(in_place, len(words[0]) - 1)
+
+
+def prizes(scores, fund, shares):
+    winners = Counter(score for score in scores.values() if score > 0)
+    by_score, prize = Counter(), fund
+    for score, share in zip(sorted(winners, reverse=True), shares):
+        by_score[score] = prize = min(prize, fund * share // 100 // winners[score])
+    return {sender: by_score[score] for sender, score in scores.items()}
+
+
+def clue_lines(key, counted):
+    lines = []
+    for clue, words in key.items():
+        given = [{answers[clue] for answers in sent} - {()} for sent in counted.values()]
+        wrong = [answers - set(words) for answers in given]
+        people = Counter("".join(word) for answers in wrong for word in answers)
+        listed = ", ".join(f"{word} ({people[word]})" for word in highest_first(people))
+        fooled, blank = sum(map(bool, wrong)), given.count(set())
+        answer = "".join(words[0])
+        lines.append((-fooled, clue, f"{clue} {fooled} {blank} {answer}: {listed or 'none'}"))
+    return [line for _, _, line in sorted(lines)]
+
+
+def highest_first(counts):
+    return sorted(counts, key=lambda name: (-counts[name], name))
+
+
+def run(*arguments):
+    started = time.monotonic()
+    output = subprocess.check_output([os.environ["PROGRAM"], *arguments], encoding="utf-8")
+    print(f"{arguments[0]} took {time.monotonic() - started:.1f} s")
+    return output
+
+
+def single_spaced(section):
+    return [" ".join(line.split()) for line in section.splitlines()]
+
+
+def check_season(entry_counts):
+    listed = [["contest", "fund", "shares", "entry_limit"]]
+    totals, played, won, carryover = Counter(), Counter(), Counter(), 0
+    for week, entry_count in enumerate(entry_counts):
+        added, limit = rng.randrange(500_000), rng.randint(1, 3)
+        shares = rng.choice([[100], [50, 30, 20], [10, 20, 30, 40]])
+        listed.append([week, added, " ".join(map(str, shares)), limit])
+        key, entries = write_contest(week, entry_count)
+
+        counted = defaultdict(list)
+        for sender, answers in entries:
+            if len(counted[sender]) < limit:
+                counted[sender].append(answers)
+        scores = {
+            sender: max(sum(marks(answers[clue], key[clue]) for clue in key) for answers in sent)
+            for sender, sent in counted.items()
+        }
+        paid = prizes(scores, carryover + added, shares)
+        carryover += added - sum(paid.values())
+        totals.update(scores)
+        played.update(scores.keys())
+        won.update(paid)
+    write_csv("season/contests.csv", listed)
+
+    assert run("winners", "season").splitlines()[1:] == [
+        f"{who},,{scores[who]},{paid[who]}" for who in highest_first(scores) if paid[who]
+    ]
+    assert f"Score {scores[sender]}" in single_spaced(run("marks", "season", sender))
+
+    report = run("report", "season", "--leaders", "999999999", "--wrong", "999999999")
+    _, _, account, standings, clues = report.split("\n\n")
+    assert f"Carried over ₹{carryover}" in single_spaced(account.replace(",", ""))
+    rank = {total: 1 + sum(t > total for t in totals.values()) for total in set(totals.values())}
+    assert single_spaced(standings.replace(",", ""))[2:] == [
+        f"{rank[totals[who]]} {totals[who]} {played[who]} ₹{won[who]} {who}"
+        for who in highest_first(totals)
+    ]
+    assert single_spaced(clues)[2:] == clue_lines(key, counted)
+
+
+if len(sys.argv) == 3:
+    check_season([int(sys.argv[2])] * int(sys.argv[1]))
+else:
+    for size in range(1, 30):
+        check_season([size, 0, size])
+    check_season([10_000] * 3)
