@@ -104,12 +104,16 @@ pub fn read_entries(text: Str, clues: [Clue], limit: EntryLimit) -> Mailbag {
   name_at = entries.find_column("name")
   answer_columns = clues.map(clue => entries.column(clue.label))
 
-  var mail = Mailbag(limit)
+  // Most readers type the same few answers, so each is normalized just once.
+  var mail = Mailbag(limit), seen = Map<Text, Word>()
   for row in entries.rows {
     sender =
       Subscriber.read(row.cells[subscriber_at]) else fail row.problem("the entry has no subscriber")
     name = if name_at is some(at) { row.cells[at][..] } else { "" }
-    answers = answer_columns.map(at => Word(row.cells[at]))
+    answers = answer_columns.map(at => {
+      copy seen.get_or_insert_by(row.cells[at], () => Word(row.cells[at]))
+    })
+
     mail.add(sender, Entry { line: row.line, name, answers })
   }
 

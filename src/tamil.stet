@@ -4,11 +4,12 @@ import unicode
 // What fills one square of the grid: a base character with all of its signs, such as கொ or ழ்.
 pub type Letter = List<Char>
 
-// Only `Word.new` makes one, so `==` never compares text that hasn't been normalized.
-pub type Word { pub readonly letters: List<Letter> }
+// Only `Word.new` makes one, so `==` never compares text that hasn't been normalized. Copies share
+// their letters, since thousands of entries give the same answer.
+pub type Word { pub readonly letters: Frozen<List<Letter>> }
 
 pub fn Word.new(typed: Str) -> Word {
-  Word { letters: split_letters(normalize(typed).char_list()) }
+  Word { letters: Frozen.of(split_letters(normalize(typed).char_list())) }
 }
 
 pub fn Word.is_blank(self) -> Bool { @letters.is_empty() }

@@ -51,7 +51,7 @@ test "every encoding of every letter is that one letter, even with joiners insid
   for encodings in alphabet() {
     for stored in encodings {
       with_joiners = stored.char_list().map(char => "{char}").join("\u{200d}")
-      expect Word(stored).letters == [encodings[0].char_list()]
+      expect Word(stored).letters.value == [encodings[0].char_list()]
       expect Word(with_joiners) == Word(stored)
     }
   }
