@@ -36,6 +36,14 @@ pub fn Contest.judge(self, brought_forward: Rupees) -> Outcome {
 
   // Everyone who entered is there once, so nobody is left out or paid twice.
   claim result.players.map(player => player.subscriber) == @mail.bundles.keys()
+  claim every player in result.players {
+    @mail.bundles.get(player.subscriber) is some(bundle)
+      and player.score == best_score(@clues, bundle)
+      and player.prize == prizes.prize_for(result.tiers, player.score)
+  }
+
+  claim result.tiers
+    == prizes.divide(result.fund, @shares, result.players.map(player => player.score)).tiers
 
   fund = @added + brought_forward
   unpaid = @mail.bundles.map((subscriber, bundle) => {

@@ -55,8 +55,9 @@ spec fn pay_their_shares(tiers: [Tier], fund: Rupees, shares: Shares) -> Bool {
 
 pub fn divide(fund: Rupees, shares: Shares, scores: [Int]) -> Division {
   claim are_best_scores(result.tiers, scores) and pay_their_shares(result.tiers, fund, shares)
-  claim result.tiers.size == shares.size
-    or every score in scores { not awaits_tier(score, result.tiers.last()) }
+  claim result.tiers.size == shares.size or every score in scores {
+    score <= 0 or any tier in result.tiers { tier.score == score }
+  }
 
   // No rupee is lost or made up, and nobody is paid less for doing better.
   claim scores.sum(score => prize_for(result.tiers, score)) + result.carryover == fund

@@ -18,6 +18,9 @@ pub fn Season.new() -> Season { Season {} }
 pub fn Season.play(edit self, next: Contest) {
   claim fails == (old @funds + next.added > Int.max_value())
   claim if succeeds { @funds == old @funds + next.added }
+  claim if succeeds {
+    @outcomes.last() is some(last) and last.fund == old @carryover + next.added
+  }
 
   funds = @funds.checked_add(next.added) else fail FundsTooLarge {}
   outcome = next.judge(@carryover)
