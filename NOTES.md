@@ -9,6 +9,8 @@
 - **What if a small lower tier would pay more per person than a crowded higher one?** Its prize is
   held down to the higher tier's, and the rest carries over.
 - **Which entries count when someone sends too many?** The earliest. Nobody is disqualified.
+- **Should senders be checked against a list of subscribers?** The spec gives none, so every number
+  is trusted. A reader who makes one up gets around the entry limit.
 - **Are look-alikes the same letter?** Taken as no: கெள typed for கௌ, or ா் for ர், has a different
   vowel sign. The editor can list one as an allowed spelling.
 
@@ -19,3 +21,20 @@
 4. Equal scores receive equal prizes, and nobody who scored less than me is paid more.
 5. The prizes and the carryover add up to the fund, in whole rupees.
 6. A withdrawn clue is withdrawn for everyone: what anyone wrote for it changes nothing.
+
+## Other rules
+- க்ஷ with any sign is one letter, and so is ஸ்ரீ, which is the same letter as ஶ்ரீ.
+- Subscriber numbers match whatever their case, spaces or script of digits. Punctuation only matters
+  between digits, and a plain number's leading zeros are dropped. They're printed in that form.
+- A subscriber's name is the first in their counted entries. The standings use the latest contest
+  that gives one.
+- A mistake in any file, such as an entry with no subscriber or the wrong number of cells, stops the
+  run with no results. Empty rows are skipped.
+- The key's answers and spellings must be in Tamil script, without punctuation. A withdrawn clue
+  needs no answer. `withdrawn` is yes or ஆம், or else no, இல்லை or empty.
+- Equal season totals share a rank, and all who share the last rank shown are listed.
+- Wrong answers are counted by people, from one contest's counted entries. Someone is fooled if any
+  of their entries is wrong, and blank if all of them leave the clue empty. Withdrawn clues are left
+  out.
+- A prize that rounds down to nothing isn't in the list of winners.
+- Nothing is saved between runs, so correcting an earlier contest changes what it carries over.
