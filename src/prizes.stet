@@ -77,6 +77,7 @@ pub fn divide(fund: Rupees, shares: Shares, scores: [Int]) -> Division {
       every high in 0..low { tiers[high].prize >= tiers[low].prize }
     }
 
+    // Every rupee has either been awarded or is still left.
     invariant scores.sum(other => prize_for(tiers, other)) + left == fund
 
     score = scores.filter(other => awaits_tier(other, tiers.last())).max() else break
@@ -101,8 +102,6 @@ proof fn new_tier_pays_only_its_winners(before: [Tier], after: [Tier], tier: Tie
       + scores.count(score => score == tier.score) * tier.prize
 
   if scores.last() is some(last) {
-    prove prize_for(after, last)
-      == prize_for(before, last) + if last == tier.score { tier.prize } else { 0 }
     new_tier_pays_only_its_winners(before, after, tier, scores[..scores.size - 1])
   }
 }
