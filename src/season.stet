@@ -10,6 +10,7 @@ pub type Season {
   pub readonly carryover: Rupees = 0,
 }
   claim @outcomes.sum(outcome => outcome.players.sum(player => player.prize)) + @carryover == @funds
+  claim @carryover == (@outcomes.last()?.carryover else 0)
 
 pub data FundsTooLarge {}
 
@@ -21,6 +22,10 @@ pub fn Season.play(edit self, next: Contest) {
   claim if succeeds {
     @outcomes.last() is some(last) and last.fund == old @carryover + next.added
   }
+
+  // The new outcome is that of judging this contest, and the earlier ones stay as they were.
+  claim if succeeds { @outcomes == old @outcomes + [next.judge(old @carryover)] }
+  claim if fails { identical(self, old self) }
 
   funds = @funds.checked_add(next.added) else fail FundsTooLarge {}
   outcome = next.judge(@carryover)

@@ -29,4 +29,5 @@ test "funds that are too large to add up are refused" {
   var season = Season()
   season.play(Contest { ..sample_contest("கடல்", []), added: Int.max_value() })
   expect season.play(sample_contest("கடல்", [])) fails FundsTooLarge {}
+  expect season.outcomes.size == 1 and season.carryover == Int.max_value()
 }
