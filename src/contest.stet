@@ -14,6 +14,7 @@ pub type Outcome {
   pub readonly players: List<Player>,
   pub readonly carryover: Rupees,
 }
+  claim @players.all_distinct(player => player.subscriber)
   claim @players.sum(player => player.prize) + @carryover == @fund
   claim every me in @players {
     every you in @players {

@@ -1,23 +1,56 @@
 // The list that the prizes are paid from.
 import csv
 import printf
-import ./contest { Outcome }
+import ./contest { Outcome, Player }
 
-// Best first. Readers typed the names, so neither a terminal nor a spreadsheet may act on them.
-pub fn as_csv(outcome: Outcome) -> Text {
-  var winners = outcome.players.filter(player => player.prize > 0)
-  winners.sort_by(winner => (-winner.score, winner.subscriber.number[..]))
+const headings: List<Text> = ["subscriber", "name", "score", "prize"]
 
-  var writer = csv.Writer.for_people(',', line_ending: :lf)
-  writer.write_row(["subscriber", "name", "score", "prize"])
-  for winner in winners {
-    writer.write_row([
-      printf.replace_control_chars(winner.subscriber.number),
-      printf.replace_control_chars(winner.name),
-      "{winner.score}",
-      "{winner.prize}",
-    ])
+// Best first.
+pub fn to_pay(outcome: Outcome) -> List<Player> {
+  // Paying everyone on the list leaves exactly the carryover.
+  claim result.sum(winner => winner.prize) + outcome.carryover == outcome.fund
+
+  // Everyone who won something is there once, with their own prize, and nobody else is.
+  claim is_permutation(result, outcome.players.filter(player => player.prize > 0))
+  claim result.all_distinct(winner => winner.subscriber)
+  claim every low in 0..result.size {
+    every high in 0..low { result[high].score >= result[low].score }
   }
 
+  var winners = outcome.players.filter(player => player.prize > 0)
+  winners.sort_by(winner => (-winner.score, winner.subscriber.number[..]))
+  winners
+}
+
+// Readers typed the names, so neither a terminal nor a spreadsheet may act on them.
+pub fn as_csv(outcome: Outcome) -> Text {
+  // After the headings, each winner's row is written once, and no other row is.
+  claim csv.Writer.write_row.calls.size == 1 + to_pay(outcome).size
+  claim before csv.Writer.write_row(_, written) {
+    line = csv.Writer.write_row.calls.size
+    if line == 0 {
+      written == headings
+    } else {
+      to_pay(outcome).get(line - 1) is some(winner) and written == cells(winner)
+    }
+  }
+
+  var writer = csv.Writer.for_people(',', line_ending: :lf)
+  writer.write_row(headings)
+  for winner in to_pay(outcome) { writer.write_row(cells(winner)) }
   writer.take_text()
+}
+
+fn cells(winner: Player) -> List<Text> {
+  claim result.size == headings.size
+  claim result[0] == winner.subscriber.number
+    or winner.subscriber.number.char_list().any(char => char.is_unsafe_to_print())
+  claim result[2].to_int() == winner.score and result[3].to_int() == winner.prize
+
+  [
+    printf.replace_control_chars(winner.subscriber.number),
+    printf.replace_control_chars(winner.name),
+    "{winner.score}",
+    "{winner.prize}",
+  ]
 }
