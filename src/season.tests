@@ -31,3 +31,18 @@ test "funds that are too large to add up are refused" {
   expect season.play(sample_contest("கடல்", [])) fails FundsTooLarge {}
   expect season.outcomes.size == 1 and season.carryover == Int.max_value()
 }
+
+test "the standings use the latest contest that gives a name, and its first counted one" {
+  var season = Season()
+  for names in [["old", "", ""], ["first", "second", ""], ["", "", "over the limit"]] {
+    var week = sample_contest("", [])
+    sender = Subscriber.read("a") else panic("it isn't blank")
+    for line, name in names {
+      week.mail.add(sender, mailbag.Entry { line, name, answers: [] })
+    }
+
+    season.play(week)
+  }
+
+  expect season.standings().map(row => row.name) == ["first"]
+}
