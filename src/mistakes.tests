@@ -9,8 +9,8 @@ test "a wrong answer's encodings are counted together, once for each person" {
       fooled: 3,
       blank: 1,
       wrong_answers: [
-        WrongAnswer { text: "கோடி", people: 2 },
-        WrongAnswer { text: "கடி", people: 1 },
+        WrongAnswer { word: Word("கோடி"), text: "கோடி", people: 2 },
+        WrongAnswer { word: Word("கடி"), text: "கடி", people: 1 },
       ],
     },
   ]
