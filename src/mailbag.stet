@@ -69,6 +69,9 @@ spec fn Mailbag.sent_by(self, subscriber: Subscriber) -> [Entry] {
 
 pub fn Mailbag.add(edit self, sender: Subscriber, take entry: Entry) {
   claim @sent_by(sender) == (old self).sent_by(sender) + [old entry]
+  claim @limit == old @limit
+  claim @bundles.keys()
+    == (old @bundles).keys() + if (old @bundles).has(sender) { [] } else { [sender] }
   claim every other: Subscriber {
     if other != sender { @bundles.get(other) == (old @bundles).get(other) }
   }

@@ -117,3 +117,23 @@ test "a subscriber's marks are shown entry by entry" with scenarios {
     expect run_command("marks s S105 --contest week-1") == refused("S105 has no entry in week-1")
   })
 }
+
+test "what anyone wrote for a withdrawn clue changes nothing, that week or later" (typed: Text)
+    with scenarios {
+  with_example(() => {
+    write_file("s/week-1/key.csv", "{key_1}4,கடல்,,yes\n")
+    commands = ["report s", "winners s", "report s --contest week-1", "winners s --contest week-1"]
+    quoted = "\"{typed.replace("\"", "\"\"")}\""
+    var outputs = List<List<CommandResult>>()
+    for column in [["4", "", "", "", ""], ["4", quoted, "கடன்", "", "கடல்"]] {
+      var entries = ""
+      for at, line in entries_1.lines() { entries.add("{line},{column[at]}\n") }
+      write_file("s/week-1/entries.csv", entries)
+      outputs.push(commands.map(command => run_command(command)))
+    }
+
+    expect outputs[0] == outputs[1]
+    expect outputs[1].all(output => output.exit_code == 0)
+    expect outputs[1][0].stdout == example_report
+  })
+}

@@ -22,12 +22,22 @@ pub fn by_clue(week: Contest) -> List<ClueMistakes> {
   claim result.size == week.clues.count(clue => clue.ruling is not :withdrawn)
   claim every at in 1..result.size { result[at - 1].fooled >= result[at].fooled }
 
-  var found = in_key_order(week)
+  // Nothing but the tallies decides the order, even of clues that tie.
+  claim in_key_order(week) returns _ and result == hardest_first(in_key_order(week))
+
+  hardest_first(in_key_order(week))
+}
+
+fn hardest_first(take found: List<ClueMistakes>) -> List<ClueMistakes> {
+  claim is_permutation(result, old found)
+  claim every at in 1..result.size { result[at - 1].fooled >= result[at].fooled }
+
   found.sort_by(clue => -clue.fooled)
   found
 }
 
 fn in_key_order(week: Contest) -> List<ClueMistakes> {
+  claim every position in 0..week.clues.size { for_clue(week, position) returns _ }
   claim result == range_list(0, week.clues.size).filter_map(position => for_clue(week, position))
   claim result.size == week.clues.count(clue => clue.ruling is not :withdrawn)
 
@@ -143,4 +153,32 @@ fn count_each(edit counts: Map<Word, Int>, words: Set<Word>) {
   }
 
   for word in words { counts.get_or_insert(word, 0) += 1 }
+}
+
+pub proof fn withdrawn_clues_change_no_mistake(a: Contest, b: Contest) {
+  require a.counts_the_same_as(b), by_clue(a) returns _, by_clue(b) returns _
+  claim by_clue(a) == by_clue(b)
+
+  prove in_key_order(a).size == in_key_order(b).size
+  prove every position in 0..a.clues.size { for_clue(a, position) returns _ }
+  prove every position in 0..a.clues.size { for_clue(b, position) returns _ }
+  prove every position in 0..a.clues.size { for_clue(a, position) == for_clue(b, position) } by {
+    same_tally(a, b, position)
+  }
+
+  prove in_key_order(a) == in_key_order(b)
+}
+
+proof fn same_tally(a: Contest, b: Contest, position: Size) {
+  require a.counts_the_same_as(b), position < a.clues.size
+  require for_clue(a, position) returns _, for_clue(b, position) returns _
+  claim for_clue(a, position) == for_clue(b, position)
+
+  if a.clues[position].ruling is not :withdrawn {
+    mine = answers_to(a.mail, position)
+    yours = answers_to(b.mail, position)
+    prove mine.size == yours.size
+    prove every at in 0..mine.size { mine[at] == yours[at] }
+    prove mine == yours
+  }
 }

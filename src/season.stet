@@ -134,3 +134,15 @@ fn with_ranks(take sorted: List<Standing>) -> List<Standing> {
 
   sorted
 }
+
+// Nothing calls this: it's a proof. The seasons stay equal, so it also covers every later contest.
+pub fn withdrawn_clues_change_no_standing(so_far: Season, a: Contest, b: Contest) -> Bool {
+  proved require a.counts_the_same_as(b), a.added <= Int.max_value() - so_far.funds
+  claim succeeds and result
+
+  var mine = copy so_far, yours = copy so_far
+  mine.play(a)
+  yours.play(b)
+  proof contest.withdrawn_clues_change_no_prize(a, b, so_far.carryover)
+  mine == yours and mine.standings() == yours.standings()
+}
