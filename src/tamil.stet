@@ -7,6 +7,7 @@ pub type Letter = List<Char>
 // Only `Word.new` makes one, so `==` never compares text that hasn't been normalized. Copies share
 // their letters, since thousands of entries give the same answer.
 pub type Word { pub readonly letters: Frozen<List<Letter>> }
+  claim every letter in @letters { letter.size > 0 and is_one_letter(letter) }
 
 pub fn Word.new(typed: Str) -> Word {
   Word { letters: Frozen.of(split_letters(normalize(typed).char_list())) }
@@ -40,7 +41,26 @@ pub fn is_invisible(char: Char) -> Bool { char.is_space() or unicode.is_default_
 pub fn is_punctuation(char: Char) -> Bool { unicode.category(char).label.starts_with("P") }
 
 // A vowel sign, the pulli, or another script's combining mark.
-fn is_sign(char: Char) -> Bool { unicode.category(char).label.starts_with("M") }
+fn is_sign(char: Char) -> Bool {
+  claim result == is_mark(char)
+
+  unicode.category(char).label.starts_with("M")
+}
+
+spec fn is_mark(char: Char) -> Bool {
+  opaque
+  unicode.category(char) is :nonspacing_mark | :spacing_mark | :enclosing_mark
+}
+
+// This checks Unicode's tables against the Tamil block, so the claims below don't rest on them.
+pub proof fn tamil_signs_are_marks(char: Char) {
+  claim if char is '\u{bbe}'..='\u{bc2}' | '\u{bc6}'..='\u{bc8}' | '\u{bca}'..='\u{bcd}'
+      | '\u{bd7}' {
+    is_mark(char)
+  }
+
+  claim if char is 'ஃ'..='ஹ' { not is_mark(char) }
+}
 
 fn normalize(typed: Str) -> Text {
   var kept = ""
@@ -53,20 +73,67 @@ fn normalize(typed: Str) -> Text {
   unicode.nfc(kept).replace("ஶ்ரீ", "ஸ்ரீ")
 }
 
+// Whether the consonant at `at` is the second one of க்ஷ or ஸ்ரீ.
+spec fn ends_conjunct(chars: [Char], at: Int) -> Bool {
+  2 <= at < chars.size
+    and chars[at - 1] == '\u{bcd}'
+    and ((chars[at - 2] == 'க' and chars[at] == 'ஷ')
+      or (chars[at - 2] == 'ஸ' and chars[at] == 'ர' and chars.get(at + 1) == '\u{bc0}'))
+}
+
+// After its first character it has only signs, and perhaps the rest of a conjunct.
+spec fn is_one_letter(letter: [Char]) -> Bool {
+  every at in 1..letter.size {
+    is_mark(letter[at]) or (at == 2 and ends_conjunct(letter, at))
+  }
+}
+
+spec fn parts_a_conjunct(letter: [Char], next: [Char]) -> Bool {
+  letter.size == 2 and ends_conjunct(letter + next, 2)
+}
+
 fn split_letters(chars: [Char]) -> List<Letter> {
   // No sign is lost, and none is parted from the character before it.
   claim result.flat_map(letter => letter) == chars
-  claim every at, letter in result { letter.size > 0 and (at == 0 or not is_sign(letter[0])) }
+  claim every at, letter in result { letter.size > 0 and (at == 0 or not is_mark(letter[0])) }
+
+  // Two letters never come back as one, nor a conjunct as two.
+  claim every letter in result { is_one_letter(letter) }
+  claim every at in 1..result.size { not parts_a_conjunct(result[at - 1], result[at]) }
 
   var letters = List<Letter>(), start = 0
   while start < chars.size {
-    var end = start + base_size(chars[start..])
-    while end < chars.size and is_sign(chars[end]) { end += 1 }
+    invariant 0 <= start <= chars.size and letters.flat_map(letter => letter) == chars[..start]
+    invariant every at, letter in letters {
+      letter.size > 0 and (at == 0 or not is_mark(letter[0]))
+    }
+
+    invariant every letter in letters { is_one_letter(letter) }
+    invariant every at in 1..letters.size { not parts_a_conjunct(letters[at - 1], letters[at]) }
+    invariant if letters.last() is some(last) and start < chars.size {
+      not is_mark(chars[start]) and not parts_a_conjunct(last, chars[start..])
+    }
+
+    end = start + letter_size(chars[start..])
     letters.push(copy chars[start..end])
     start = end
   }
 
   letters
+}
+
+// How many characters the first letter has.
+fn letter_size(chars: [Char]) -> Size {
+  require chars.size > 0
+  claim 0 < result <= chars.size and is_one_letter(chars[..result])
+  claim result == chars.size or not is_mark(chars[result])
+  claim not parts_a_conjunct(chars[..result], chars[result..])
+
+  proof tamil_signs_are_marks('\u{bcd}')
+  proof tamil_signs_are_marks('\u{bc0}')
+  var end = base_size(chars)
+  while end < chars.size and is_sign(chars[end]) { end += 1 }
+  end
 }
 
 // How many characters a letter has before its vowel sign. க்ஷ and ஸ்ரீ are each written as one.

@@ -61,6 +61,26 @@ test "no two letters of the alphabet are taken for each other" {
   expect Set.of(alphabet().map(encodings => Word(encodings[0]))).size == 247 + 6 * 13 + 1
 }
 
+// The only pairs of letters that are written as one.
+fn is_conjunct(first: Str, second: Str) -> Bool {
+  (first == "க்" and second.starts_with("ஷ")) or (first is "ஸ்" | "ஶ்" and second == "ரீ")
+}
+
+test "any two letters inside a word stay two, and keep their signs, in every encoding" {
+  stored = alphabet().flat_map(encodings => encodings.map(typed => (copy typed, copy encodings[0])))
+  for (first_typed, first) in stored {
+    for (second_typed, second) in stored {
+      middle = if is_conjunct(first, second) {
+        first.replace("ஶ", "ஸ") + second
+      } else {
+        "{first} {second}"
+      }
+
+      expect spelled_out("பொ{first_typed}{second_typed}ல்") == "பொ {middle} ல்"
+    }
+  }
+}
+
 test "a word's text reads back as the same word" (typed: Text) {
   expect Word(Word(typed).text()) == Word(typed)
 }
