@@ -1,5 +1,8 @@
 // Turns typed text into whole Tamil letters, however they were stored.
+part proofs/tamil
+
 import unicode
+import unicode/forms
 
 // What fills one square of the grid: a base character with all of its signs, such as கொ or ழ்.
 pub type Letter = List<Char>
@@ -10,6 +13,12 @@ pub type Word { pub readonly letters: Frozen<List<Letter>> }
   claim every letter in @letters { letter.size > 0 and is_one_letter(letter) }
 
 pub fn Word.new(typed: Str) -> Word {
+  // No sign is lost, added, changed or moved, however long the word is. Nor is any other Tamil
+  // character, except that this says nothing of ஶ and ஸ.
+  claim if is_tamil_text(typed) {
+    spelling(codes(result.letters.flat_map(letter => letter))) == spelling(utf8_chars(typed))
+  }
+
   Word { letters: Frozen.of(split_letters(normalize(typed).char_list())) }
 }
 
@@ -29,6 +38,52 @@ pub fn Word.text(self, between: Str = "") -> Text {
 pub proof fn equivalent_encodings_are_one_word(a: Str, b: Str) {
   require unicode.nfd(a) == unicode.nfd(b)
   claim Word(a) == Word(b)
+}
+
+// Two texts that differ in one vowel sign are different words, wherever it is and however each is
+// stored.
+pub proof fn another_sign_is_another_word(
+  a: Str,
+  b: Str,
+  before: [Int],
+  after: [Int],
+  mine: Char,
+  yours: Char,
+) {
+  require is_tamil_text(a), is_tamil_text(b), Word(a) returns _, Word(b) returns _
+  require is_tamil_sign(Int(mine)), is_tamil_sign(Int(yours)), mine != yours
+  require decomposed(utf8_chars(a)) == before + decomposed([Int(mine)]) + after
+  require decomposed(utf8_chars(b)) == before + decomposed([Int(yours)]) + after
+  claim Word(a) != Word(b)
+
+  sign_decomposes(Int(mine))
+  sign_decomposes(Int(yours))
+  signs_differ(before, after, halves(Int(mine)), halves(Int(yours)))
+}
+
+spec fn codes(chars: [Char]) -> [Int] { chars.map(char => Int(char)) }
+
+spec fn decomposed(text: [Int]) -> [Int] {
+  opaque
+  forms.normalize_spec(:nfd, text)
+}
+
+spec fn is_tamil(code: Int) -> Bool { 0xb80 <= code <= 0xbff }
+
+// The vowel signs, the pulli, and the second half of the sign in கௌ.
+spec fn is_tamil_sign(code: Int) -> Bool {
+  code is 0xbbe..=0xbc2 | 0xbc6..=0xbc8 | 0xbca..=0xbcd | 0xbd7
+}
+
+// ஶ and ஸ are left out, since shri may be written with either.
+spec fn is_spelling(code: Int) -> Bool { is_tamil(code) and code is not 0xbb6 | 0xbb8 }
+spec fn spelling(text: [Int]) -> [Int] { decomposed(text).filter(code => is_spelling(code)) }
+
+// All of it is in Unicode's Tamil block, or else is ignored.
+spec fn is_tamil_text(typed: Str) -> Bool {
+  every char: Char {
+    if decomposed(utf8_chars(typed)).has(Int(char)) { is_ignored(char) or is_tamil(Int(char)) }
+  }
 }
 
 pub fn is_all_tamil(typed: Str) -> Bool {
@@ -62,15 +117,48 @@ pub proof fn tamil_signs_are_marks(char: Char) {
   claim if char is 'ஃ'..='ஹ' { not is_mark(char) }
 }
 
-fn normalize(typed: Str) -> Text {
+fn is_ignored(char: Char) -> Bool {
+  claim if is_tamil(Int(char)) { not result }
+
+  is_invisible(char) or is_punctuation(char)
+}
+
+fn without_ignored(chars: [Char]) -> Text {
+  claim utf8_chars(result) == codes(chars.filter(char => not is_ignored(char)))
+
   var kept = ""
-  for char in unicode.nfd(typed).chars {
-    if not is_invisible(char) and not is_punctuation(char) { kept.push_char(char) }
+  for at, char in chars {
+    invariant utf8_chars(kept) == codes(chars[..at].filter(other => not is_ignored(other)))
+
+    proof utf8_push(kept, Int(char))
+    if not is_ignored(char) { kept.push_char(char) }
   }
 
-  // Composing comes after the filter, since a joiner may have stood between the halves of a sign.
+  kept
+}
+
+fn normalize(typed: Str) -> Text {
+  claim if is_tamil_text(typed) { spelling(utf8_chars(result)) == spelling(utf8_chars(typed)) }
+
+  whole = unicode.nfd(typed).char_list()
+  kept = without_ignored(whole)
+
   // Shri has had two encodings since Unicode 4.1, which no normal form unites.
-  unicode.nfc(kept).replace("ஶ்ரீ", "ஸ்ரீ")
+  united = kept.replace("ஶ்ரீ", "ஸ்ரீ")
+
+  // Composing comes after the filter, since a joiner may have stood between the halves of a sign.
+  composed = unicode.nfc(united)
+  proof forms.form_matches_spec(:nfd, typed)
+  prove codes(whole) == decomposed(utf8_chars(typed))
+  prove if is_tamil_text(typed) {
+    spelling(utf8_chars(composed)) == spelling(utf8_chars(typed))
+  } by {
+    ignoring_keeps_spelling(whole, utf8_chars(kept))
+    uniting_keeps_spelling(kept, united)
+    composing_loses_nothing(united, composed)
+  }
+
+  composed
 }
 
 // Whether the consonant at `at` is the second one of க்ஷ or ஸ்ரீ.

@@ -81,6 +81,23 @@ test "any two letters inside a word stay two, and keep their signs, in every enc
   }
 }
 
+const signs = "\u{bcd}\u{bbe}\u{bbf}\u{bc0}\u{bc1}\u{bc2}\u{bc6}\u{bc7}\u{bc8}\u{bca}\u{bcb}\u{bcc}"
+
+// The proof leaves out text that has another script in it.
+test "each sign, or none, makes a different word, whatever is around it" (
+  before: Text,
+  after: Text,
+) {
+  var words = Set.of([Word("{before}க{after}")])
+  for sign in signs.chars { expect words.add(Word("{before}க{sign}{after}")) }
+}
+
+test "only shri makes ஶ and ஸ the same" {
+  for rest in ["", "\u{bcd}", "\u{bc0}", "\u{bcd}ர", "\u{bcd}ரி", "ரீ"] {
+    expect Word("ஶ{rest}") != Word("ஸ{rest}")
+  }
+}
+
 test "a word's text reads back as the same word" (typed: Text) {
   expect Word(Word(typed).text()) == Word(typed)
 }
