@@ -98,22 +98,30 @@ fn read_words(row: Row, column: Size) -> List<Word> {
   words
 }
 
+// Most readers type the same few answers, so each is normalized just once.
+type WordCache { words: Map<Text, Word> = Map() }
+  claim every typed, word in @words { word == Word(typed) }
+
+fn WordCache.word(edit self, typed: Str) -> Word {
+  claim result == Word(typed)
+
+  copy @words.get_or_insert_by(typed, () => Word(typed))
+}
+
 pub fn read_entries(text: Str, clues: [Clue], limit: EntryLimit) -> Mailbag {
+  claim if succeeds { result.limit == limit }
+
   entries = Sheet.read(text)
   subscriber_at = entries.column("subscriber")
   name_at = entries.find_column("name")
   answer_columns = clues.map(clue => entries.column(clue.label))
 
-  // Most readers type the same few answers, so each is normalized just once.
-  var mail = Mailbag(limit), seen = Map<Text, Word>()
+  var mail = Mailbag(limit), cache = WordCache {}
   for row in entries.rows {
     sender =
       Subscriber.read(row.cells[subscriber_at]) else fail row.problem("the entry has no subscriber")
     name = if name_at is some(at) { row.cells[at][..] } else { "" }
-    answers = answer_columns.map(at => {
-      copy seen.get_or_insert_by(row.cells[at], () => Word(row.cells[at]))
-    })
-
+    answers = answer_columns.map(at => cache.word(row.cells[at]))
     mail.add(sender, Entry { line: row.line, name, answers })
   }
 

@@ -60,7 +60,11 @@ pub type Mailbag { pub readonly limit: EntryLimit, pub readonly bundles: Map<Sub
       and (bundle.over_limit.is_empty() or bundle.counted.size == @limit)
   }
 
-pub fn Mailbag.new(limit: EntryLimit) -> Mailbag { Mailbag { limit, bundles: Map() } }
+pub fn Mailbag.new(limit: EntryLimit) -> Mailbag {
+  claim result.limit == limit and result.bundles.is_empty()
+
+  Mailbag { limit, bundles: Map() }
+}
 
 spec fn Mailbag.sent_by(self, subscriber: Subscriber) -> [Entry] {
   bundle = @bundles.get(subscriber) else return []

@@ -48,6 +48,8 @@ pub fn Solution.marks(self, answer: Word) -> Size {
 }
 
 pub fn Clue.marks(self, answer: Word) -> Size {
+  claim if @ruling is :stands(solution) { result == solution.marks(answer) } else { result == 0 }
+
   match @ruling {
     :stands(solution) => solution.marks(answer)
     :withdrawn => 0

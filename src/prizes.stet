@@ -12,6 +12,12 @@ pub data Tier { score: Int, winners: Size, prize: Rupees }
 pub data Division { tiers: List<Tier>, carryover: Rupees }
 
 pub fn prize_for(tiers: [Tier], score: Int) -> Rupees {
+  claim if tiers.all(tier => tier.score != score) {
+    result == 0
+  } else {
+    any tier in tiers { tier.score == score and tier.prize == result }
+  }
+
   tiers.first_where(tier => tier.score == score)?.prize else 0
 }
 

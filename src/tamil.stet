@@ -11,6 +11,9 @@ pub type Letter = List<Char>
 // their letters, since thousands of entries give the same answer.
 pub type Word { pub readonly letters: Frozen<List<Letter>> }
   claim every letter in @letters { letter.size > 0 and is_one_letter(letter) }
+  claim every at in 1..@letters.size {
+    not is_mark(@letters[at][0]) and not parts_a_conjunct(@letters[at - 1], @letters[at])
+  }
 
 pub fn Word.new(typed: Str) -> Word {
   // No sign is lost, added, changed or moved, however long the word is. Nor is any other Tamil
