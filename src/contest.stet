@@ -133,6 +133,7 @@ proof fn withdrawn_clues_change_no_player(clues: [Clue], a: Bundle, b: Bundle) {
       mine == yours
     }
   } by {
+    // Each entry scores the same, so the best one does.
     marking.withdrawn_clues_change_no_score(clues, a.counted[nth].answers, b.counted[nth].answers)
   }
 }

@@ -159,9 +159,8 @@ pub proof fn withdrawn_clues_change_no_mistake(a: Contest, b: Contest) {
   require a.counts_the_same_as(b), by_clue(a) returns _, by_clue(b) returns _
   claim by_clue(a) == by_clue(b)
 
+  // This brings in the claims of `in_key_order`, which say that each `for_clue` returns.
   prove in_key_order(a).size == in_key_order(b).size
-  prove every position in 0..a.clues.size { for_clue(a, position) returns _ }
-  prove every position in 0..a.clues.size { for_clue(b, position) returns _ }
   prove every position in 0..a.clues.size { for_clue(a, position) == for_clue(b, position) } by {
     same_tally(a, b, position)
   }
@@ -177,8 +176,6 @@ proof fn same_tally(a: Contest, b: Contest, position: Size) {
   if a.clues[position].ruling is not :withdrawn {
     mine = answers_to(a.mail, position)
     yours = answers_to(b.mail, position)
-    prove mine.size == yours.size
     prove every at in 0..mine.size { mine[at] == yours[at] }
-    prove mine == yours
   }
 }

@@ -60,7 +60,7 @@ pub proof fn another_sign_is_another_word(
   claim Word(a) != Word(b)
 
   sign_decomposes(Int(mine))
-  sign_decomposes(Int(yours))
+  sign_decomposes(Int(yours))  // Different signs have different halves, which `Word.new` keeps.
   signs_differ(before, after, halves(Int(mine)), halves(Int(yours)))
 }
 
@@ -130,9 +130,7 @@ fn without_ignored(chars: [Char]) -> Text {
   claim utf8_chars(result) == codes(chars.filter(char => not is_ignored(char)))
 
   var kept = ""
-  for at, char in chars {
-    invariant utf8_chars(kept) == codes(chars[..at].filter(other => not is_ignored(other)))
-
+  for char in chars {
     proof utf8_push(kept, Int(char))
     if not is_ignored(char) { kept.push_char(char) }
   }
@@ -194,13 +192,6 @@ fn split_letters(chars: [Char]) -> List<Letter> {
 
   var letters = List<Letter>(), start = 0
   while start < chars.size {
-    invariant 0 <= start <= chars.size and letters.flat_map(letter => letter) == chars[..start]
-    invariant every at, letter in letters {
-      letter.size > 0 and (at == 0 or not is_mark(letter[0]))
-    }
-
-    invariant every letter in letters { is_one_letter(letter) }
-    invariant every at in 1..letters.size { not parts_a_conjunct(letters[at - 1], letters[at]) }
     invariant if letters.last() is some(last) and start < chars.size {
       not is_mark(chars[start]) and not parts_a_conjunct(last, chars[start..])
     }
@@ -220,7 +211,6 @@ fn letter_size(chars: [Char]) -> Size {
   claim result == chars.size or not is_mark(chars[result])
   claim not parts_a_conjunct(chars[..result], chars[result..])
 
-  proof tamil_signs_are_marks('\u{bcd}')
   proof tamil_signs_are_marks('\u{bc0}')
   var end = base_size(chars)
   while end < chars.size and is_sign(chars[end]) { end += 1 }

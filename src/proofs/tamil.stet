@@ -40,8 +40,6 @@ proof fn signs_differ(before: [Int], after: [Int], mine: [Int], yours: [Int]) {
   claim only_spelling(before + mine + after) != only_spelling(before + yours + after)
 
   prove only_spelling(before + mine + after) == only_spelling(before) + mine + only_spelling(after)
-  prove only_spelling(before + yours + after)
-    == only_spelling(before) + yours + only_spelling(after)
 }
 
 proof fn ignoring_keeps_spelling(whole: [Char], kept: [Int]) {
@@ -52,7 +50,6 @@ proof fn ignoring_keeps_spelling(whole: [Char], kept: [Int]) {
   claim only_spelling(kept) == only_spelling(codes(whole))
 
   decomposed_text_has_only_halves(codes(whole))
-  prove every char in whole { is_ignored(char) or is_basic(Int(char)) }
   nothing_tamil_is_ignored(whole)
 }
 
@@ -72,9 +69,6 @@ proof fn uniting_keeps_spelling(kept: Str, united: Str) {
   require are_basic(utf8_chars(kept)), united == kept.bytes.replace("ஶ்ரீ", "ஸ்ரீ")
   claim are_basic(utf8_chars(united))
   claim only_spelling(utf8_chars(united)) == only_spelling(utf8_chars(kept))
-
-  prove utf8_chars("ஶ்ரீ") == [0xbb6, 0xbcd, 0xbb0, 0xbc0]
-  prove utf8_chars("ஸ்ரீ") == [0xbb8, 0xbcd, 0xbb0, 0xbc0]
 
   utf8_chars_replaced(kept, "ஶ்ரீ", "ஸ்ரீ", code => is_spelling(code))
   utf8_chars_replaced(kept, "ஶ்ரீ", "ஸ்ரீ", code => not is_basic(code))
@@ -113,11 +107,8 @@ pub proof fn the_rule_about_signs_applies(a: Str, b: Str, before: [Int], after: 
   require utf8_chars(b) == before + halves(0xbcb) + after
   claim Word(a) != Word(b)
 
-  basic_text_is_decomposed(utf8_chars(a))
   basic_text_is_decomposed(utf8_chars(b))
   decomposing_again_changes_nothing(utf8_chars(a))
-  decomposing_again_changes_nothing(utf8_chars(b))
   sign_decomposes(0xbca)
-  sign_decomposes(0xbcb)
   another_sign_is_another_word(a, b, before, after, '\u{bca}', '\u{bcb}')
 }
