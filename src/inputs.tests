@@ -36,6 +36,11 @@ test "a key has answers, spellings and withdrawn clues" {
   ]
 }
 
+test "withdrawn is yes or no, in English or Tamil" {
+  expect key("1,பூ,,{each("yes", "YES", "ஆம்")}")[0].ruling is :withdrawn
+  expect key("1,பூ,,{each("", "no", "இல்லை")}")[0].ruling is :stands(_)
+}
+
 test "a wrong key is refused" {
   expect refusal(() => key("")) == "1: there are no clues"
   expect refusal(() => key("1,,அய்யா,")) == "2: the clue has no answer"

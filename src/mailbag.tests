@@ -10,6 +10,7 @@ test "a subscriber is the same however their number is typed" {
 test "different subscribers aren't run together" {
   expect subscriber(each("12/345", "12 -- 345")).number == "12-345"
   expect subscriber("123/45").number == "123-45"
+  expect subscriber("07A").number == "07A"
   expect subscriber("000").number == "0"
 }
 
@@ -26,4 +27,9 @@ test "each subscriber's earliest entries count" {
     )
   )
   expect lines == [([0, 2], [3, 5]), ([1, 4], [])]
+}
+
+test "a subscriber's name is the first that their counted entries give" {
+  counted = ["", "மீனா", "கயல்"].map(name => Entry { line: 0, name, answers: [] })
+  expect Bundle { counted }.name() == "மீனா"
 }

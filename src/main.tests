@@ -35,6 +35,8 @@ test "shorter lists keep tied leaders, and say how many wrong answers they leave
     short = run_command("report s --leaders 1 --wrong 1").stdout
     expect short.contains("S101") and short.contains("S102") and not short.contains("S103")
     expect short.contains("மலை: மழை (2) and 1 more\n")
+    expect run_command("report s --leaders 2 --wrong 1").stdout == short
+    expect run_command("report s --leaders 5 --wrong 2").stdout == example_report
     expect run_command("report s --wrong {Int.max_value()}").stdout == example_report
     expect run_command("report s --leaders 0").exit_code == 2
   })
@@ -44,6 +46,22 @@ test "an earlier contest is judged without the later ones" with scenarios {
   with_example(() => {
     write_file("s/week-2/key.csv", "")
     expect run_command("report s --contest week-1").stdout.contains("Carried over      ₹2,000\n")
+  })
+}
+
+test "the report shows a tier that nobody reached, and that no clue was withdrawn" with scenarios {
+  tiers = """
+    Withdrawn clues  none
+
+    PRIZES
+    Tier  Share  Score  Winners    Each   Total
+       1    50%      7        1  ₹5,000  ₹5,000
+       2    30%      6        3  ₹1,000  ₹3,000
+       3    20%      -        0       -      ₹0
+
+    """
+  with_example(() => {
+    expect run_command("report s --contest week-1").stdout.contains(tiers)
   })
 }
 

@@ -11,3 +11,10 @@ code=0
 test "$code" = 1
 test ! -s out
 grep -q 'no such file or folder' err
+
+# A list of winners that was cut short by a full disk mustn't look finished.
+if test -c /dev/full; then
+  code=0
+  "$PROGRAM" winners "$here/../example" > /dev/full 2> err || code=$?
+  test "$code" = 3
+fi
