@@ -93,8 +93,10 @@ pub fn is_all_tamil(typed: Str) -> Bool {
   typed.char_list().all(char => unicode.script(char) == :tamil or is_invisible(char))
 }
 
-// Spaces, and the joiners and marks that keyboards add without showing them.
-pub fn is_invisible(char: Char) -> Bool { char.is_space() or unicode.is_default_ignorable(char) }
+// Spaces, control characters, and the joiners and marks that keyboards add without showing them.
+pub fn is_invisible(char: Char) -> Bool {
+  char.is_space() or unicode.is_default_ignorable(char) or unicode.category(char) is :control
+}
 
 pub fn is_punctuation(char: Char) -> Bool { unicode.category(char).label.starts_with("P") }
 

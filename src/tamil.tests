@@ -17,6 +17,7 @@ test "a stray sign or another script is kept, so that it's marked wrong" {
 
 test "spaces, punctuation and invisible characters are ignored" {
   expect Word("\u{feff} தமிழ்\u{200c}\u{a0}நாடு.\n") == Word("தமிழ்நாடு")
+  expect Word("த\u{1}மி\u{7f}ழ்\u{9f}") == Word("தமிழ்")
   expect Word(each("", " ", "-", "?", "\u{200b}")).is_blank()
 }
 

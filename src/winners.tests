@@ -38,7 +38,7 @@ test "a reader's name can't add a row or a prize to the list" {
   expect_list_to_add_up(1000, ["x,3,500\nS9,y", "x\",3,500\r\nS9,\"y", "\""])
 }
 
-test "a subscriber's number can't control the terminal" {
-  outcome = sample_contest("கடல்", ["a\u{1b}c கடல்"]).judge(0)
-  expect as_csv(outcome).lines()[1] == "A\u{fffd}C,,3,600"
+test "a control character in a number doesn't get its subscriber paid twice" {
+  outcome = sample_contest("கடல்", ["a\u{1b}c கடல்", "ac கடல்", "ac\u{1} கடல்"]).judge(0)
+  expect as_csv(outcome) == "subscriber,name,score,prize\nAC,,3,600\n"
 }
