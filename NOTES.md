@@ -13,6 +13,9 @@
   is trusted. A reader who makes one up gets around the entry limit.
 - **Are look-alikes the same letter?** Taken as no: கெள typed for கௌ, or ா் for ர், has a different
   vowel sign. The editor can list one as an allowed spelling.
+- **Is the list of winners opened in a spreadsheet?** Subscriber numbers are written as they are, so
+  one may show 12-3 as a date, or round a number of 12 digits. Import that column as text. Putting a
+  ' before such numbers would stop that, but a program that pays from the list would read it too.
 
 ## Rules that must always hold
 1. However my keyboard stores a letter, it scores the same.

@@ -54,24 +54,47 @@ that the editor allows. Put `|` between them.
 
 ## What's proved, and what's tested
 
-Proved, for entries and a key that have been read:
-- Texts that Unicode calls equivalent become the same letters, and splitting a word into letters
-  never loses a sign or parts it from its letter.
-- An answer earns full marks exactly when its letters are an accepted answer's or an allowed
-  spelling's. Otherwise it earns the marks described above.
-- What anyone wrote for a withdrawn clue changes no score.
-- A subscriber's earliest entries count up to the limit, and no others. Everyone who entered gets
-  one score, the best of those.
-- Each tier pays what's described above. Equal scores receive equal prizes, and a lower score never
-  receives more.
-- Prizes plus carryover equal the fund in whole rupees, in each contest and over the season.
+Proved, for entries and a key that have been read, in any run that doesn't stop with a panic:
+- **Encodings.** Texts that Unicode calls equivalent become the same letters.
+- **Vowel signs.** In Tamil text of any length, normalizing never loses, adds, changes or moves a
+  sign, a vowel or a consonant, and two words that differ in a vowel sign stay different. This
+  leaves out the consonants ஶ and ஸ, and text that has another script, ASCII digits or symbols in it.
+- **Letters.** A word is split with nothing lost, and each piece is exactly one letter: a character,
+  க்ஷ or ஸ்ரீ, with all the signs that follow it.
+- **Marks.** An answer earns full marks exactly when its letters are an accepted answer's or an
+  allowed spelling's. Otherwise it earns the marks described above.
+- **Entries.** A subscriber's earliest entries count up to the limit, and no others. Everyone who
+  entered gets one score, the best of those.
+- **Prizes.** Each tier pays what's described above. Equal scores receive equal prizes, and a lower
+  score never receives more. Prizes plus carryover equal the fund in whole rupees, in each contest
+  and over the season.
+- **The season.** Each contest is judged with the last one's carryover, and changes no earlier
+  result.
+- **Winners.** The list has everyone who won a rupee or more, once each and best first, and nobody
+  else. Its prizes and the carryover add up to the fund. The proof stops where each row is handed to
+  the CSV writer.
+- **Standings.** Everyone who entered is there once, best first, with their own contests, score and
+  winnings. A rank is one more than the number who scored more. The winnings and the carryover add
+  up to the season's funds.
+- **Wrong answers.** Each clue that stands is listed once, with how many people it fooled and how
+  many left it blank, hardest first. Each wrong answer is listed once, with how many people gave it,
+  commonest first.
+- **Withdrawn clues.** What anyone wrote for one changes no score, prize, carryover, standing or
+  count of wrong answers, nor which entries count.
+
+The proofs rely on the claims of Stet's own libraries, and on their Unicode tables.
 
 Only tested:
-- That each of the 247 letters and the Grantha ones is one letter in all its encodings, and differs
-  from every other. The test tries them all.
-- That ஸ்ரீ's two encodings match, and that spaces, punctuation and invisible characters are ignored.
-- Reading the files, telling who sent an entry, the standings, the counts of wrong answers, and all
-  that's printed. test/season.py compares these with a separate model, at up to 10,000 entries a
-  contest.
+- That each of the 247 letters and the Grantha ones is that letter in all its encodings. The tests
+  try every letter, and every pair of letters inside a word.
+- That ஸ்ரீ's two encodings match, that ஶ and ஸ otherwise differ, and that vowel signs differ beside
+  another script.
+- Which characters are ignored, except that none in Unicode's Tamil block is, which is proved.
+- Reading the files, telling who sent an entry, and playing the listed contests in order.
+- All that's printed, including cutting the standings and the wrong answers to the length asked for.
+  test/season.py compares the built program with a separate model, at up to 10,000 entries a contest.
+
+Checked as it runs: that a contest's shares add up to 100, that the season's funds aren't too large
+to add up, that a clue which stands has an answer, and that an entry has a cell for each clue.
 
 A season of 52 contests, each with 10,000 entries to 15 clues, takes about 4 seconds and 50 MB.
