@@ -42,3 +42,9 @@ test "a control character in a number doesn't get its subscriber paid twice" {
   outcome = sample_contest("கடல்", ["a\u{1b}c கடல்", "ac கடல்", "ac\u{1} கடல்"]).judge(0)
   expect as_csv(outcome) == "subscriber,name,score,prize\nAC,,3,600\n"
 }
+
+test "storing a number's letters another way doesn't get its subscriber paid twice" {
+  (first, second) = each(("ஸ்ரீ1", "ஶ்ரீ1"), ("கோ1", "க\u{bc7}-\u{bbe}1"))
+  outcome = sample_contest("கடல்", ["{first} கடல்", "{second} கடல்"]).judge(0)
+  expect as_csv(outcome) == "subscriber,name,score,prize\n{first},,3,600\n"
+}
