@@ -1,3 +1,5 @@
+import ./samples { alphabet }
+
 fn subscriber(typed: Str) -> Subscriber { Subscriber.read(typed) else panic("it isn't blank") }
 
 test "a subscriber is the same however their number is typed" {
@@ -5,6 +7,20 @@ test "a subscriber is the same however their number is typed" {
     == "MD107"
   expect subscriber(each("42", "0042", "௦௪௨")).number == "42"
   expect Subscriber.read(each("", " ", "-")) is none
+}
+
+test "every encoding of every letter makes the same number, whatever is ignored inside it" {
+  between = each("", " ", "\u{200d}", "-")
+  for encodings in alphabet() {
+    for stored in encodings {
+      typed = stored.char_list().map(char => "{char}").join(between)
+      expect subscriber("{typed}1").number == "{encodings[0]}1"
+    }
+  }
+}
+
+test "a printed number reads back as the same subscriber" (typed: Text) {
+  if Subscriber.read(typed) is some(sender) { expect Subscriber.read(sender.number) == sender }
 }
 
 test "different subscribers aren't run together" {

@@ -1,4 +1,4 @@
-// Builds contests for the other tests.
+// Builds contests and letters for the other tests.
 import ./contest { Contest }
 import ./mailbag { Entry, Mailbag, Subscriber }
 import ./marking { Clue, Solution }
@@ -22,4 +22,22 @@ pub fn sample_contest(key: Str, entries: [Str]) -> Contest {
   }
 
   Contest { name: "sample", added: 1000, shares: [60, 40], clues, mail }
+}
+
+// Each way to store each letter, with the Grantha ones. This doesn't use the library's tables.
+pub fn alphabet() -> List<List<Text>> {
+  var letters: List<List<Text>> = [["\u{b94}", "\u{b92}\u{bd7}"], ["ஸ்ரீ", "ஶ்ரீ"]]
+  for vowel in "அ ஆ இ ஈ உ ஊ எ ஏ ஐ ஒ ஓ ஃ".words() { letters.push([vowel]) }
+  for base in "க ங ச ஞ ட ண த ந ப ம ய ர ல வ ழ ள ற ன ஜ ஶ ஷ ஸ ஹ க்ஷ".words() {
+    letters.push([base])
+    for sign in "\u{bcd}\u{bbe}\u{bbf}\u{bc0}\u{bc1}\u{bc2}\u{bc6}\u{bc7}\u{bc8}".chars {
+      letters.push(["{base}{sign}"])
+    }
+
+    letters.push(["{base}\u{bca}", "{base}\u{bc6}\u{bbe}"])
+    letters.push(["{base}\u{bcb}", "{base}\u{bc7}\u{bbe}"])
+    letters.push(["{base}\u{bcc}", "{base}\u{bc6}\u{bd7}"])
+  }
+
+  letters
 }

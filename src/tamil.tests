@@ -1,3 +1,5 @@
+import ./samples { alphabet }
+
 fn spelled_out(typed: Str) -> Text { Word(typed).text(between: " ") }
 
 test "a word is split into whole letters" {
@@ -28,24 +30,6 @@ test "both encodings of shri are one letter" {
 test "look-alikes are different letters" {
   expect Word("கெள") != Word("கௌ")
   expect Word("அவ\u{bbe}\u{bcd}") != Word("அவர்")
-}
-
-// Each way to store each letter, with the Grantha ones. This doesn't use the library's tables.
-fn alphabet() -> List<List<Text>> {
-  var letters: List<List<Text>> = [["\u{b94}", "\u{b92}\u{bd7}"], ["ஸ்ரீ", "ஶ்ரீ"]]
-  for vowel in "அ ஆ இ ஈ உ ஊ எ ஏ ஐ ஒ ஓ ஃ".words() { letters.push([vowel]) }
-  for base in "க ங ச ஞ ட ண த ந ப ம ய ர ல வ ழ ள ற ன ஜ ஶ ஷ ஸ ஹ க்ஷ".words() {
-    letters.push([base])
-    for sign in "\u{bcd}\u{bbe}\u{bbf}\u{bc0}\u{bc1}\u{bc2}\u{bc6}\u{bc7}\u{bc8}".chars {
-      letters.push(["{base}{sign}"])
-    }
-
-    letters.push(["{base}\u{bca}", "{base}\u{bc6}\u{bbe}"])
-    letters.push(["{base}\u{bcb}", "{base}\u{bc7}\u{bbe}"])
-    letters.push(["{base}\u{bcc}", "{base}\u{bc6}\u{bd7}"])
-  }
-
-  letters
 }
 
 test "every encoding of every letter is that one letter, even with joiners inside it" {
