@@ -23,10 +23,10 @@ pub fn Subscriber.read(typed: Str) -> Subscriber? {
   // A spreadsheet drops a plain number's leading zeros in some weeks and not in others.
   is_plain = number.bytes.all(byte => byte.is_digit())
   zeros = if is_plain { min(number.skip(0, "0"), number.size - 1) } else { 0 }
-  Subscriber { number: number[zeros..] }
+  Subscriber { number: tamil.compose(number[zeros..]) }
 }
 
-// Capitals and ASCII digits, with nothing invisible.
+// Decomposed, in capitals and ASCII digits, with nothing invisible.
 fn in_plain_characters(typed: Str) -> Text {
   var plain = ""
   for char in unicode.upper(unicode.nfkd(typed)).chars {
@@ -37,7 +37,7 @@ fn in_plain_characters(typed: Str) -> Text {
     }
   }
 
-  unicode.nfc(plain)
+  plain
 }
 
 // `line` is where the entry is in its file, and `answers` are in the order of the key's clues.

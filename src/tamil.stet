@@ -145,12 +145,8 @@ fn normalize(typed: Str) -> Text {
 
   whole = unicode.nfd(typed).char_list()
   kept = without_ignored(whole)
-
-  // Shri has had two encodings since Unicode 4.1, which no normal form unites.
-  united = kept.replace("ஶ்ரீ", "ஸ்ரீ")
-
-  // Composing comes after the filter, since a joiner may have stood between the halves of a sign.
-  composed = unicode.nfc(united)
+  composed = compose(kept)
+  spec united = unite_shri(kept)
   proof forms.form_matches_spec(:nfd, typed)
   prove codes(whole) == decomposed(utf8_chars(typed))
   prove if is_tamil_text(typed) {
@@ -163,6 +159,13 @@ fn normalize(typed: Str) -> Text {
 
   composed
 }
+
+// Gives each letter of a decomposed text its one encoding. Drop any characters first, since one may
+// stand between the halves of a sign.
+pub fn compose(text: Str) -> Text { unicode.nfc(unite_shri(text)) }
+
+// Shri has had two encodings since Unicode 4.1, which no normal form unites.
+fn unite_shri(text: Str) -> Text { text.replace("ஶ்ரீ", "ஸ்ரீ") }
 
 // Whether the consonant at `at` is the second one of க்ஷ or ஸ்ரீ.
 spec fn ends_conjunct(chars: [Char], at: Int) -> Bool {
