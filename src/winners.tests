@@ -48,3 +48,8 @@ test "storing a number's letters another way doesn't get its subscriber paid twi
   outcome = sample_contest("கடல்", ["{first} கடல்", "{second} கடல்"]).judge(0)
   expect as_csv(outcome) == "subscriber,name,score,prize\n{first},,3,600\n"
 }
+
+test "a symbol in a number doesn't get its subscriber paid twice" {
+  outcome = sample_contest("கடல்", ["S-1 கடல்", "S\u{2212}1 கடல்", "`S1 கடல்", "S|1 கடல்"]).judge(0)
+  expect as_csv(outcome) == "subscriber,name,score,prize\nS1,,3,600\n"
+}
