@@ -1,4 +1,4 @@
-import ./samples { alphabet }
+import ./samples { alphabet, chars_where }
 
 fn subscriber(typed: Str) -> Subscriber { Subscriber.read(typed) else panic("it isn't blank") }
 
@@ -16,6 +16,18 @@ test "every encoding of every letter makes the same number, whatever is ignored 
       typed = stored.char_list().map(char => "{char}").join(between)
       expect subscriber("{typed}1").number == "{encodings[0]}1"
     }
+  }
+}
+
+// Some symbols stand for letters, digits or accents, as Ⓢ does for S.
+fn spells_something(char: Char) -> Bool {
+  unicode.nfkd("{char}").char_list().any(part => unicode.category(part).label[0] is 'L' | 'M' | 'N')
+}
+
+test "no punctuation mark or symbol makes another subscriber" {
+  symbols = chars_where(char => unicode.category(char).label[0] is 'P' | 'S')
+  for char in symbols.filter(symbol => not spells_something(symbol)) {
+    expect subscriber("{char}S{char}1{char}").number == "S1"
   }
 }
 
