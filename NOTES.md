@@ -28,8 +28,9 @@
 ## Other rules
 - க்ஷ with any sign is one letter, and so is ஸ்ரீ, which is the same letter as ஶ்ரீ.
 - Control characters count as invisible, and are ignored in answers and in subscriber numbers.
-- Subscriber numbers match whatever their case, spaces or script of digits. Punctuation only matters
-  between digits, and a plain number's leading zeros are dropped. They're printed in that form.
+- Subscriber numbers match whatever their case, spaces, encoding or script of digits. Punctuation
+  and symbols only matter between digits, and a plain number's leading zeros are dropped. They're
+  printed in that form.
 - A subscriber's name is the first in their counted entries. The standings use the latest contest
   that gives one.
 - A mistake in any file, such as an entry with no subscriber or the wrong number of cells, stops the

@@ -9,8 +9,8 @@ pub type Subscriber { pub readonly number: Text }
 // Returns none if nothing is left of what was typed.
 pub fn Subscriber.read(typed: Str) -> Subscriber? {
   var number = ""
-  for part in unicode.split_where(in_plain_characters(typed), tamil.is_punctuation) {
-    // Punctuation only matters between digits, where it tells 12/345 from 123/45.
+  for part in unicode.split_where(in_plain_characters(typed), unicode.is_punctuation_or_symbol) {
+    // Punctuation and symbols only matter between digits, where they tell 12/345 from 123/45.
     if number.bytes.last()?.is_digit() == true and part.get(0)?.is_digit() == true {
       number.push('-')
     }

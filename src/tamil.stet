@@ -98,7 +98,7 @@ pub fn is_invisible(char: Char) -> Bool {
   char.is_space() or unicode.is_default_ignorable(char) or unicode.category(char) is :control
 }
 
-pub fn is_punctuation(char: Char) -> Bool { unicode.category(char).label.starts_with("P") }
+fn is_punctuation(char: Char) -> Bool { unicode.category(char).label.starts_with("P") }
 
 // A vowel sign, the pulli, or another script's combining mark.
 fn is_sign(char: Char) -> Bool {
