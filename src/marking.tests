@@ -13,6 +13,10 @@ test "a letter with another vowel sign, half of one or none earns nothing" {
   expect marks("கொடி", each("கோடி", "கெடி", "காடி", "கடி", "க்டி")) == 1
 }
 
+test "a right answer keeps its marks when it has a character that can't be seen" {
+  expect marks("கடல்", each("கடல்\u{fffc}", "\u{2800}கடல்", "க\u{fff9}டல்")) == 3
+}
+
 test "extra letters cost full marks" {
   expect marks("கடல்", "கடல்கள்") == 2
   expect marks("பூ", "பூனை") == 0
