@@ -1,4 +1,4 @@
-import ./samples { alphabet, chars_where }
+import ./samples { alphabet, chars_where, invisible_chars }
 
 fn subscriber(typed: Str) -> Subscriber { Subscriber.read(typed) else panic("it isn't blank") }
 
@@ -28,6 +28,12 @@ test "no punctuation mark or symbol makes another subscriber" {
   symbols = chars_where(char => unicode.category(char).label[0] is 'P' | 'S')
   for char in symbols.filter(symbol => not spells_something(symbol)) {
     expect subscriber("{char}S{char}1{char}").number == "S1"
+  }
+}
+
+test "no invisible character makes another subscriber" {
+  for char in invisible_chars() {
+    expect subscriber("_S_1_2_".replace("_", "{char}")).number == "S12"
   }
 }
 

@@ -1,4 +1,5 @@
 // Builds contests and letters for the other tests.
+import unicode
 import ./contest { Contest }
 import ./mailbag { Entry, Mailbag, Subscriber }
 import ./marking { Clue, Solution }
@@ -49,4 +50,12 @@ pub fn chars_where(is_wanted: fn(Char) -> Bool) -> List<Char> {
   }
 
   chars
+}
+
+// Unicode files these as marks, letters or symbols, though they leave nothing on the page.
+const blanks = "\u{34f}\u{115f}\u{1160}\u{2800}\u{3164}\u{fe0f}\u{ffa0}\u{fffc}\u{1d159}"
+
+pub fn invisible_chars() -> List<Char> {
+  chars_where(char => unicode.category(char).label is "Cc" | "Cf" | "Zs" | "Zl" | "Zp")
+    + blanks.char_list()
 }

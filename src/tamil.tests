@@ -1,4 +1,4 @@
-import ./samples { alphabet }
+import ./samples { alphabet, invisible_chars }
 
 fn spelled_out(typed: Str) -> Text { Word(typed).text(between: " ") }
 
@@ -21,6 +21,12 @@ test "spaces, punctuation and invisible characters are ignored" {
   expect Word("\u{feff} தமிழ்\u{200c}\u{a0}நாடு.\n") == Word("தமிழ்நாடு")
   expect Word("த\u{1}மி\u{7f}ழ்\u{9f}") == Word("தமிழ்")
   expect Word(each("", " ", "-", "?", "\u{200b}")).is_blank()
+}
+
+test "no invisible character changes a word, wherever it is" {
+  for char in invisible_chars() {
+    expect Word("_க_\u{bc6}_\u{bbe}_டி_".replace("_", "{char}")) == Word("கொடி")
+  }
 }
 
 test "both encodings of shri are one letter" {
