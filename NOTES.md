@@ -27,7 +27,8 @@
 
 ## Other rules
 - க்ஷ with any sign is one letter, and so is ஸ்ரீ, which is the same letter as ஶ்ரீ.
-- Control characters count as invisible, and are ignored in answers and in subscriber numbers.
+- Control and formatting characters count as invisible, and are ignored in answers and in subscriber
+  numbers.
 - Subscriber numbers match whatever their case, spaces, encoding or script of digits. Punctuation
   and symbols only matter between digits, and a plain number's leading zeros are dropped. They're
   printed in that form.

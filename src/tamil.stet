@@ -94,8 +94,12 @@ pub fn is_all_tamil(typed: Str) -> Bool {
 }
 
 // Spaces, control characters, and the joiners and marks that keyboards add without showing them.
+// The last three are the blank symbols: a Braille cell, a picture's placeholder and a notehead.
 pub fn is_invisible(char: Char) -> Bool {
-  char.is_space() or unicode.is_default_ignorable(char) or unicode.category(char) is :control
+  char.is_space()
+    or unicode.is_default_ignorable(char)
+    or unicode.category(char) is :control | :format
+    or char is '\u{2800}' | '\u{fffc}' | '\u{1d159}'
 }
 
 fn is_punctuation(char: Char) -> Bool { unicode.category(char).label.starts_with("P") }
