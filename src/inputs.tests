@@ -66,6 +66,11 @@ test "a damaged entry is refused, and not skipped" {
   expect refusal(() => entries("subscriber,1A,2D\n7,\"கடல்,மலை\n8,,")) == "2: a quote isn't closed"
 }
 
+test "two subscribers whose numbers a spreadsheet rounded aren't taken for one" {
+  expect refusal(() => entries("subscriber,1A,2D\n9.19877E+11,கடன்,\n9.19877E+11,கடல்,"))
+    == "2: a spreadsheet has rounded the subscriber number to 9.19877E+11"
+}
+
 test "no text makes a reader panic" (cell: Text) {
   _ = refusal(() => contests("{cell},{cell},{cell},{cell}"))
   _ = refusal(() => key("1,{cell},{cell},"))
