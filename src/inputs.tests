@@ -71,6 +71,20 @@ test "two subscribers whose numbers a spreadsheet rounded aren't taken for one" 
     == "2: a spreadsheet has rounded the subscriber number to 9.19877E+11"
 }
 
+test "a whole number is read as it is, and any rounded one is refused" (number: u64) {
+  digits = "{number}"
+  expect entries("subscriber,1A,2D\n{digits},,").bundles.keys()[0].number == digits
+  expect refusal(() => entries("subscriber,1A,2D\n{digits}E11,,")) == "accepted"
+
+  for kept in 1..=digits.size {
+    mantissa = "{digits[..1]}.{digits[1..kept]}".trim_suffix(".")
+    for exponent in ["E+11", "e+15", "E+019"] {
+      expect refusal(() => entries("subscriber,1A,2D\n{mantissa}{exponent},,"))
+        .starts_with("2: a spreadsheet has rounded")
+    }
+  }
+}
+
 test "no text makes a reader panic" (cell: Text) {
   _ = refusal(() => contests("{cell},{cell},{cell},{cell}"))
   _ = refusal(() => key("1,{cell},{cell},"))
