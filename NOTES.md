@@ -31,7 +31,7 @@
   numbers.
 - Subscriber numbers match whatever their case, spaces, encoding or script of digits. Punctuation
   and symbols only matter between digits, and a plain number's leading zeros are dropped. They're
-  printed in that form.
+  printed in that form. One that a spreadsheet has rounded, such as 9.19877E+11, stops the run.
 - A subscriber's name is the first in their counted entries. The standings use the latest contest
   that gives one.
 - A mistake in any file, such as an entry with no subscriber or the wrong number of cells, stops the

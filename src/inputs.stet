@@ -118,12 +118,22 @@ pub fn read_entries(text: Str, clues: [Clue], limit: EntryLimit) -> Mailbag {
 
   var mail = Mailbag(limit), cache = WordCache {}
   for row in entries.rows {
-    sender =
-      Subscriber.read(row.cells[subscriber_at]) else fail row.problem("the entry has no subscriber")
+    sender = read_sender(row, subscriber_at)
     name = if name_at is some(at) { row.cells[at][..] } else { "" }
     answers = answer_columns.map(at => cache.word(row.cells[at]))
     mail.add(sender, Entry { line: row.line, name, answers })
   }
 
   mail
+}
+
+fn read_sender(row: Row, column: Size) -> Subscriber {
+  typed = row.cells[column]
+
+  // Every number that begins with the same digits would be taken for one subscriber.
+  if typed.upper_ascii().contains("E+") and typed.to_float() is not none {
+    fail row.problem("a spreadsheet has rounded the subscriber number to {typed}")
+  }
+
+  Subscriber.read(typed) else fail row.problem("the entry has no subscriber")
 }
