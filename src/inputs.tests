@@ -52,6 +52,12 @@ test "a wrong key is refused" {
     == "1: no column is headed \"withdrawn\""
 }
 
+test "an answer that only looks like Tamil letters is refused" {
+  // A doubled pulli, a sign before its consonant, the digit ௧ for க, and an anusvara for a pulli.
+  typed = each("கடல்\u{bcd}", "\u{bc6}காடி", "\u{be7}டல்", "கடல\u{b82}")
+  expect refusal(() => key("1,{typed},,")).contains("which isn't a Tamil letter")
+}
+
 test "entries are read by heading, as a spreadsheet saves them" {
   mail = entries("\u{feff}2d,Town, Subscriber ,1a,Name\r\n,,,,\r\nமழை,\"Salem, TN\",7,,மீனா\r\n")
   expect mail.bundles.values().map(bundle => bundle.counted)
