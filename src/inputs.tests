@@ -1,3 +1,4 @@
+import ./samples { alphabet, chars_where }
 import ./sheet { Problem }
 
 fn contests(rows: Str) -> List<Terms> { read_contests("contest,fund,shares,entry_limit\n{rows}") }
@@ -56,6 +57,28 @@ test "an answer that only looks like Tamil letters is refused" {
   // A doubled pulli, a sign before its consonant, the digit ௧ for க, and an anusvara for a pulli.
   typed = each("கடல்\u{bcd}", "\u{bc6}காடி", "\u{be7}டல்", "கடல\u{b82}")
   expect refusal(() => key("1,{typed},,")).contains("which isn't a Tamil letter")
+}
+
+fn is_spelled_with(letters: [Text], typed: Str) -> Bool {
+  typed.is_empty() or letters.any(letter => {
+    typed.strip_prefix(letter) is some(rest) and is_spelled_with(letters, rest)
+  })
+}
+
+test "a key takes an answer exactly when it's spelled with the alphabet" {
+  letters: List<Text> = alphabet().flat_map(encodings => copy encodings) + ["ௐ"]
+  for char in chars_where(other => other is '\u{b80}'..='\u{bff}') {
+    for before in letters + [""] {
+      typed = "{before}{char}"
+      is_taken = refusal(() => key("1,பூ|{typed},,")) == "accepted"
+      expect (typed, is_taken) == (typed, is_spelled_with(letters, typed))
+    }
+  }
+}
+
+test "an allowed spelling may be a look-alike that isn't spelled with the alphabet" {
+  expect key("1,அவர்,அவ\u{bbe}\u{bcd},")[0].ruling
+    == :stands(Solution { words: [Word("அவர்"), Word("அவ\u{bbe}\u{bcd}")] })
 }
 
 test "entries are read by heading, as a spreadsheet saves them" {
