@@ -36,8 +36,9 @@
   that gives one.
 - A mistake in any file, such as an entry with no subscriber or the wrong number of cells, stops the
   run with no results. Empty rows are skipped.
-- The key's answers and spellings must be in Tamil script, without punctuation. A withdrawn clue
-  needs no answer. `withdrawn` is yes or ஆம், or else no, இல்லை or empty.
+- The key's answers and spellings must be in Tamil script, without punctuation. The answers must
+  also be whole letters, with no numeral or stray sign. A withdrawn clue needs no answer.
+  `withdrawn` is yes or ஆம், or else no, இல்லை or empty.
 - Equal season totals share a rank, and all who share the last rank shown are listed.
 - Wrong answers are counted by people, from one contest's counted entries. Someone is fooled if any
   of their entries is wrong, and blank if all of them leave the clue empty. Withdrawn clues are left

@@ -80,6 +80,15 @@ pub fn read_key(text: Str) -> List<Clue> {
 fn read_solution(row: Row, answers_at: Size, spellings_at: Size) -> Solution {
   answers = read_words(row, answers_at)
   if answers.is_empty() { fail row.problem("the clue has no answer") }
+
+  // The spellings aren't held to this, so that the editor can allow a look-alike.
+  for answer in answers {
+    if answer.letters.first_where(letter => not tamil.is_in_alphabet(letter)) is some(odd) {
+      parts = odd.map(char => "{char}").join(" + ")
+      fail row.problem("\"{answer.text()}\" has {parts}, which isn't a Tamil letter")
+    }
+  }
+
   Solution { words: answers + read_words(row, spellings_at) }
 }
 

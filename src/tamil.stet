@@ -93,6 +93,19 @@ pub fn is_all_tamil(typed: Str) -> Bool {
   typed.char_list().all(char => unicode.script(char) == :tamil or is_invisible(char))
 }
 
+// False for a numeral, and for a sign that's doubled or has no consonant, which may not show.
+pub fn is_in_alphabet(letter: [Char]) -> Bool {
+  match letter {
+    [alone] => alone is 'ஃ'..='ஹ' | 'ௐ' and unicode.is_letter(alone)
+    [base, sign] => base is 'க'..='ஹ' and unicode.is_letter(base) and is_whole_sign(sign)
+    ['க', '\u{bcd}', 'ஷ'] | ['ஸ', '\u{bcd}', 'ர', '\u{bc0}'] => true
+    ['க', '\u{bcd}', 'ஷ', sign] => is_whole_sign(sign)
+    else => false
+  }
+}
+
+fn is_whole_sign(char: Char) -> Bool { char is '\u{bbe}'..='\u{bcd}' and is_sign(char) }
+
 // Spaces, control characters, and the joiners and marks that keyboards add without showing them.
 // The last three are the blank symbols: a Braille cell, a picture's placeholder and a notehead.
 pub fn is_invisible(char: Char) -> Bool {
