@@ -155,3 +155,17 @@ test "what anyone wrote for a withdrawn clue changes nothing, that week or later
     expect outputs[1][0].stdout == example_report
   })
 }
+
+test "a clue is withdrawn by a ஆம் that ends in a joiner" with scenarios {
+  with_example(() => {
+    write_file("s/week-2/key.csv", key_2.replace("yes", "ஆம்\u{200c}"))
+    expect run_command("report s") == CommandResult { stdout: example_report }
+  })
+}
+
+test "names aren't dropped when their heading has an invisible character" with scenarios {
+  with_example(() => {
+    write_file("s/week-2/entries.csv", entries_2.replace("name", "name\u{200b}"))
+    expect run_command("winners s").stdout.contains("S102,முருகன்,")
+  })
+}
