@@ -1,4 +1,4 @@
-import ./samples { alphabet, chars_where }
+import ./samples { alphabet, chars_where, invisible_chars }
 import ./sheet { Problem }
 
 fn contests(rows: Str) -> List<Terms> { read_contests("contest,fund,shares,entry_limit\n{rows}") }
@@ -85,6 +85,33 @@ test "entries are read by heading, as a spreadsheet saves them" {
   mail = entries("\u{feff}2d,Town, Subscriber ,1a,Name\r\n,,,,\r\nமழை,\"Salem, TN\",7,,மீனா\r\n")
   expect mail.bundles.values().map(bundle => bundle.counted)
     == [[Entry { line: 3, name: "மீனா", answers: [Word(""), Word("மழை")] }]]
+}
+
+// Pairs of texts that look the same.
+fn twins() -> List<(Text, Text)> {
+  alphabet().flat_map(encodings => encodings.map(stored => (copy encodings[0], copy stored)))
+    + invisible_chars().map(char => ("க\u{bca}", "{char}க\u{bc6}\u{200d}\u{bbe}{char}"))
+}
+
+test "a contest, a clue or a column has one name, however that's stored" {
+  for (one, other) in twins() {
+    expect refusal(() => contests("{one},1,100,1\n\"{other}\",1,100,1")).ends_with("listed twice")
+    expect refusal(() => key("{one},பூ,,yes\n\"{other}\",பூ,,")).ends_with("listed twice")
+    mail = read_entries("subscriber,x,\"{other}\"\n7,மலை,பூ", key("{one},பூ,,"), 1)
+    expect mail.bundles.values()[0].counted[0].answers == [Word("பூ")]
+  }
+}
+
+test "no invisible character changes a ruling or a fixed heading" {
+  for char in invisible_chars() {
+    expect key("1,பூ,,\"ஆம்{char}\"\n2,பூ,,\"{char}\"") == key("1,பூ,,yes\n2,பூ,,no")
+    mail = entries("\"{char}subscriber\",\"name{char}\",1A,2D\n7,மீனா,,")
+    expect mail.bundles.values()[0].name() == "மீனா"
+  }
+}
+
+test "clues whose labels look different are different" {
+  expect key("11,பூ,,\n1 1,பூ,,\n1.1,பூ,,\nகொ,பூ,,\nகோ,பூ,,").size == 5
 }
 
 test "a damaged entry is refused, and not skipped" {

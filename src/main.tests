@@ -1,5 +1,6 @@
 // These tests run the real main on a simulated machine, which has the example season.
 import server/scenarios { CommandResult, run_command, write_file }
+import ./samples { alphabet }
 
 const contests: Str = embed "../example/contests.csv"
 const key_1: Str = embed "../example/week-1/key.csv"
@@ -167,5 +168,16 @@ test "names aren't dropped when their heading has an invisible character" with s
   with_example(() => {
     write_file("s/week-2/entries.csv", entries_2.replace("name", "name\u{200b}"))
     expect run_command("winners s").stdout.contains("S102,முருகன்,")
+  })
+}
+
+test "--contest finds a contest however its name is stored" with scenarios {
+  encodings = each(alphabet().filter(letter => letter.size > 1))
+  (listed, asked) = (each(encodings), each(encodings))
+  with_example(() => {
+    write_file("s/contests.csv", contests.replace("week-1", listed))
+    write_file("s/{listed}/key.csv", key_1)
+    write_file("s/{listed}/entries.csv", entries_1)
+    expect run_command("report s --contest {asked}").stdout.contains("Carried over      ₹2,000\n")
   })
 }
