@@ -32,6 +32,9 @@
 - Subscriber numbers match whatever their case, spaces, encoding or script of digits. Punctuation
   and symbols only matter between digits, and a plain number's leading zeros are dropped. They're
   printed in that form. One that a spreadsheet has rounded, such as 9.19877E+11, stops the run.
+- Headings, clue labels, `withdrawn` and `--contest` match whatever their case, encoding or
+  invisible characters, but spaces inside them count. A contest's folder has to be named exactly as
+  contests.csv stores it.
 - A subscriber's name is the first in their counted entries. The standings use the latest contest
   that gives one.
 - A mistake in any file, such as an entry with no subscriber or the wrong number of cells, stops the

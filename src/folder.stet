@@ -4,6 +4,7 @@ import ./contest { Contest, Outcome }
 import ./inputs { Terms }
 import ./season { Season }
 import ./sheet { Problem }
+import ./tamil
 
 // Why the folder can't be judged, in words for the editor.
 pub data BadInput { message: Text }
@@ -16,7 +17,8 @@ pub fn Results.outcome(self) -> read Outcome { @so_far.outcomes[@so_far.outcomes
 // Stops at the contest that's named, or else the last. Later ones needn't have their files yet.
 pub fn judge(folder: Path, wanted: Str?) -> Results {
   listed = read_file("{folder}/contests.csv", text => inputs.read_contests(text))
-  last = listed.find_last_where(terms => wanted is none or wanted == terms.name[..])
+  key = wanted.map(name => tamil.name_key(name))
+  last = listed.find_last_where(terms => key is none or key == tamil.name_key(terms.name))
     else fail BadInput { message: "contests.csv doesn't list {wanted else "any contest"}" }
 
   var so_far = Season()

@@ -1,5 +1,4 @@
 // Reads the editor's files. Money depends on them, so a mistake is refused and never skipped.
-import unicode
 import ./mailbag { Entry, EntryLimit, Mailbag, Subscriber }
 import ./marking { Clue, Ruling, Solution }
 import ./prizes { Percent, Rupees, Shares }
@@ -23,7 +22,7 @@ pub fn read_contests(text: Str) -> List<Terms> {
       fail row.problem("a contest must be named as its folder is")
     }
 
-    if not names.add(unicode.name_key(name)) { fail row.problem("{name} is listed twice") }
+    if not names.add(tamil.name_key(name)) { fail row.problem("{name} is listed twice") }
     added = read_rupees(row.cells[fund_at])
       else fail row.problem("the fund must be whole rupees, such as 25000")
     shares = read_shares(row.cells[shares_at])
@@ -55,13 +54,13 @@ pub fn read_key(text: Str) -> List<Clue> {
   var clues = List<Clue>(), headings = Set<Text>()
   for row in key.rows {
     label = row.cells[label_at]
-    heading = unicode.name_key(label)
+    heading = tamil.name_key(label)
     if heading is "" | "subscriber" | "name" {
       fail row.problem("a clue can't be called \"{label}\"")
     }
 
     if not headings.add(heading) { fail row.problem("clue {label} is listed twice") }
-    ruling: Ruling = match row.cells[withdrawn_at].lower_ascii() {
+    ruling: Ruling = match tamil.name_key(row.cells[withdrawn_at]) {
       "yes" | "ஆம்" => :withdrawn
       "" | "no" | "இல்லை" => :stands(read_solution(row, answers_at, spellings_at))
       else => fail row.problem("withdrawn must be yes, no or empty")

@@ -1,6 +1,7 @@
 // Reads a CSV file that has headings, as a spreadsheet saves it.
 import csv
 import unicode
+import ./tamil
 
 // A mistake in a file, in words for the editor.
 pub data Problem { line: Size, message: Text }
@@ -18,7 +19,7 @@ pub fn Sheet.read(text: Str) -> Sheet {
 
 fn read_rows(text: Str) -> Sheet {
   var reader = csv.named_reader(text, ',')
-  reader.rename_columns(heading => unicode.name_key(heading))
+  reader.rename_columns(heading => tamil.name_key(heading))
   var sheet = Sheet { headings: Row { line: reader.line, cells: reader.names }, rows: [] }
   while reader.next() {
     // A spreadsheet saves an empty row as a line of commas.
@@ -31,7 +32,7 @@ fn read_rows(text: Str) -> Sheet {
 }
 
 pub fn Sheet.find_column(self, heading: Str) -> Size? {
-  @headings.cells.find(unicode.name_key(heading))
+  @headings.cells.find(tamil.name_key(heading))
 }
 
 pub fn Sheet.column(self, heading: Str) -> Size {

@@ -89,6 +89,13 @@ spec fn is_tamil_text(typed: Str) -> Bool {
   }
 }
 
+// For matching the editor's names, such as a clue's label, whatever their case or encoding.
+pub fn name_key(typed: Str) -> Text {
+  pieces =
+    unicode.split_where(unicode.nfd(typed), char => is_invisible(char) and not char.is_space())
+  unicode.name_key(compose(pieces.join("")))
+}
+
 pub fn is_all_tamil(typed: Str) -> Bool {
   typed.char_list().all(char => unicode.script(char) == :tamil or is_invisible(char))
 }
