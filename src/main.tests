@@ -181,3 +181,10 @@ test "--contest finds a contest however its name is stored" with scenarios {
     expect run_command("report s --contest {asked}").stdout.contains("Carried over      ₹2,000\n")
   })
 }
+
+test "a name that can't be seen doesn't replace a leader's real one" with scenarios {
+  with_example(() => {
+    write_file("s/week-2/entries.csv", entries_2.replace("முருகன்", "\u{200c}"))
+    expect run_command("report s").stdout.contains("S102        முருகன்\n")
+  })
+}
