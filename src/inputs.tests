@@ -110,6 +110,14 @@ test "no invisible character changes a ruling or a fixed heading" {
   }
 }
 
+test "a name is read without whatever is invisible around it" {
+  name = each("", "அ. மீனா")
+  for char in invisible_chars() {
+    mail = entries("subscriber,name,1A,2D\n7,\"{char} {name} {char}\",,")
+    expect mail.bundles.values()[0].counted[0].name == name
+  }
+}
+
 test "clues whose labels look different are different" {
   expect key("11,பூ,,\n1 1,பூ,,\n1.1,பூ,,\nகொ,பூ,,\nகோ,பூ,,").size == 5
 }
