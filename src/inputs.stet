@@ -1,4 +1,5 @@
 // Reads the editor's files. Money depends on them, so a mistake is refused and never skipped.
+import unicode
 import ./mailbag { Entry, EntryLimit, Mailbag, Subscriber }
 import ./marking { Clue, Ruling, Solution }
 import ./prizes { Percent, Rupees, Shares }
@@ -127,7 +128,12 @@ pub fn read_entries(text: Str, clues: [Clue], limit: EntryLimit) -> Mailbag {
   var mail = Mailbag(limit), cache = WordCache {}
   for row in entries.rows {
     sender = read_sender(row, subscriber_at)
-    name = if name_at is some(at) { row.cells[at][..] } else { "" }
+    name = if name_at is some(at) {
+      unicode.trim_where(row.cells[at], tamil.is_invisible)
+    } else {
+      ""
+    }
+
     answers = answer_columns.map(at => cache.word(row.cells[at]))
     mail.add(sender, Entry { line: row.line, name, answers })
   }
