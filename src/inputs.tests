@@ -122,6 +122,16 @@ test "clues whose labels look different are different" {
   expect key("11,பூ,,\n1 1,பூ,,\n1.1,பூ,,\nகொ,பூ,,\nகோ,பூ,,").size == 5
 }
 
+test "an empty row or an unused column doesn't stop the run" {
+  padded = each(
+    ",,\nsubscriber,1A,2D\n7,கடல்,மலை",
+    "subscriber,1A,2D\n7,கடல்,மலை\n \n",
+    "subscriber,1A,2D\n7,கடல்,மலை\n,\u{200e},",
+    "subscriber,1A,2D,Address,Address\n7,கடல்,மலை,1 Car St,Salem",
+  )
+  expect refusal(() => entries(padded)) == "accepted"
+}
+
 test "a damaged entry is refused, and not skipped" {
   expect refusal(() => entries("")) == "1: no column is headed \"subscriber\""
   expect refusal(() => entries("subscriber,1A\n7,கடல்")) == "1: no column is headed \"2D\""
