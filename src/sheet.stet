@@ -10,29 +10,53 @@ pub data Row { line: Size, cells: List<Text> }
 
 pub fn Row.problem(self, message: Str) -> Problem { Problem { line: @line, message } }
 
-// Every row has a cell for each heading.
 pub type Sheet { headings: Row, pub readonly rows: List<Row> }
+  claim every row in @rows { row.cells.size == @headings.cells.size }
 
 pub fn Sheet.read(text: Str) -> Sheet {
-  read_rows(text) catch e { fail Problem { line: e.line, message: "{e.kind.message()}" } }
-}
-
-fn read_rows(text: Str) -> Sheet {
-  var reader = csv.named_reader(text, ',')
-  reader.rename_columns(heading => tamil.name_key(heading))
-  var sheet = Sheet { headings: Row { line: reader.line, cells: reader.names }, rows: [] }
-  while reader.next() {
-    // A spreadsheet saves an empty row as a line of commas.
-    if reader.row.all(cell => cell.is_blank()) { continue }
-    cells = reader.row.map(cell => copy unicode.trim(cell))
-    sheet.rows.push(Row { line: reader.line, cells })
+  var rows = filled_rows(text) catch e {
+    fail Problem { line: e.line, message: "{e.kind.message()}" }
   }
 
-  sheet
+  first = if rows.is_empty() { Row { line: 1, cells: [] } } else { rows.remove(0) }
+  headings = Row { ..first, cells: first.cells.map(heading => tamil.name_key(heading)) }
+  if rows.first_where(row => row.cells.size != headings.cells.size) is some(uneven) {
+    fail uneven.problem("a row has a different number of cells than the header")
+  }
+
+  Sheet { headings, rows }
 }
 
+fn filled_rows(text: Str) -> List<Row> {
+  var reader = csv.reader(text, ','), rows = List<Row>()
+  while reader.next() {
+    // A spreadsheet saves an empty row as a line of commas.
+    if reader.row.all(cell => is_empty_cell(cell)) { continue }
+    cells = reader.row.map(cell => copy unicode.trim(cell))
+    rows.push(Row { line: reader.line, cells })
+  }
+
+  rows
+}
+
+// Zero bytes don't count, since a crash can leave them where rows were.
+fn is_empty_cell(cell: Str) -> Bool {
+  for char in cell.chars {
+    if char == '\u{0}' or not tamil.is_invisible(char) { return false }
+  }
+
+  true
+}
+
+// Only a heading that's looked for has to be unique.
 pub fn Sheet.find_column(self, heading: Str) -> Size? {
-  @headings.cells.find(tamil.name_key(heading))
+  key = tamil.name_key(heading)
+  at = try @headings.cells.find(key)
+  if @headings.cells[at + 1..].has(key) {
+    fail @headings.problem("two columns are headed \"{heading}\"")
+  }
+
+  at
 }
 
 pub fn Sheet.column(self, heading: Str) -> Size {
