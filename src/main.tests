@@ -188,3 +188,10 @@ test "a name that can't be seen doesn't replace a leader's real one" with scenar
     expect run_command("report s").stdout.contains("S102        முருகன்\n")
   })
 }
+
+test "one reader's long number doesn't widen every row of the standings" with scenarios {
+  with_example(() => {
+    write_file("s/week-2/entries.csv", entries_2.replace("S105", "X".repeat(1000)))
+    expect run_command("report s").stdout.lines().count(line => line.size > 1000) <= 1
+  })
+}
