@@ -195,3 +195,16 @@ test "one reader's long number doesn't widen every row of the standings" with sc
     expect run_command("report s").stdout.lines().count(line => line.size > 1000) <= 1
   })
 }
+
+test "no cell of an entry adds much more than its own length to any output" with scenarios {
+  long = "X".repeat(10_000)
+  var cells: List<Text> = ["S106", "நிலா", "பொங்கல்", "ஐயா", "மலை", "கடல்"]
+  cells[each(0..cells.size)] = long
+  command = each("report s --wrong 9", "winners s", "marks s {cells[0]}")
+  with_example(() => {
+    write_file("s/week-2/entries.csv", "{entries_2}{cells.join(",")}\n")
+    printed = run_command(command)
+    expect printed.exit_code == 0
+    expect printed.stdout.size < 2 * long.size
+  })
+}
