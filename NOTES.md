@@ -42,7 +42,8 @@
 - The key's answers and spellings must be in Tamil script, without punctuation. The answers must
   also be whole letters, with no numeral or stray sign. A withdrawn clue needs no answer.
   `withdrawn` is yes or ஆம், or else no, இல்லை or empty.
-- Equal season totals share a rank, and all who share the last rank shown are listed.
+- Equal season totals share a rank, and all who share the last rank shown are listed. The standings
+  cut a subscriber number short at 40 columns. The list of winners always has all of it.
 - Wrong answers are counted by people, from one contest's counted entries. Someone is fooled if any
   of their entries is wrong, and blank if all of them leave the clue empty. Withdrawn clues are left
   out.

@@ -7,6 +7,9 @@ import ./mistakes { WrongAnswer }
 import ./prizes { Rupees }
 import ./season { Season }
 
+// Readers type their numbers, and every row of the standings is padded to the widest.
+const max_number_width = 40
+
 pub type RowCount = Int where it >= 1
 
 pub fn full_report(results: Results, leaders: RowCount, wrong_answers: RowCount) -> Text {
@@ -91,7 +94,7 @@ fn standings(so_far: Season, last_rank: RowCount) -> Text {
       "{leader.score}",
       "{leader.contests}",
       rupees(leader.won),
-      leader.subscriber.number,
+      unicode.truncate(leader.subscriber.number, max_number_width),
       leader.name,
     ])
   }
