@@ -94,6 +94,8 @@ pub fn withdrawn_clues_change_no_counting(
   proved require a.counts_the_same_as(b), a.mail.limit == b.mail.limit
   proved require differ_only_where_withdrawn(a.clues, mine, yours)
   claim a.counts_the_same_as(b)
+  claim a.mail.sent_by(sender) == (old a).mail.sent_by(sender) + [mine]
+  claim b.mail.sent_by(sender) == (old b).mail.sent_by(sender) + [yours]
 
   a.mail.add(sender, mine)
   b.mail.add(sender, yours)

@@ -28,6 +28,14 @@ pub fn judge(folder: Path, wanted: Str?) -> Results {
 }
 
 fn play(edit so_far: Season, folder: Path, terms: Terms) -> Contest {
+  // The contest is judged once, on the terms that were listed for it.
+  claim if succeeds {
+    result.added == terms.added
+      and result.shares == terms.shares
+      and result.mail.limit == terms.entry_limit
+      and so_far.outcomes == old so_far.outcomes + [result.judge(old so_far.carryover)]
+  }
+
   clues = read_file("{folder}/{terms.name}/key.csv", text => inputs.read_key(text))
   mail = read_file("{folder}/{terms.name}/entries.csv", text => {
     inputs.read_entries(text, clues, terms.entry_limit)

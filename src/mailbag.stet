@@ -49,6 +49,8 @@ pub type EntryLimit = Int where it >= 1
 pub data Bundle { counted: List<Entry>, over_limit: List<Entry> = [] } where counted.size > 0
 
 pub fn Bundle.name(self) -> Str {
+  claim result == (@counted.filter(entry => entry.name != "").first()?.name else "")
+
   named = @counted.first_where(entry => not entry.name.is_empty()) else return ""
   named.name
 }
@@ -66,7 +68,7 @@ pub fn Mailbag.new(limit: EntryLimit) -> Mailbag {
   Mailbag { limit, bundles: Map() }
 }
 
-spec fn Mailbag.sent_by(self, subscriber: Subscriber) -> [Entry] {
+pub spec fn Mailbag.sent_by(self, subscriber: Subscriber) -> [Entry] {
   bundle = @bundles.get(subscriber) else return []
   bundle.counted + bundle.over_limit
 }

@@ -34,7 +34,7 @@ pub fn Solution.marks(self, answer: Word) -> Size {
   claim (result == @words[0].letters.size) == @words.has(answer)
   claim if answer.is_blank() { result == 0 }
   claim every word in @words {
-    result >= min(letters_in_place(answer, word), @full_marks() - 1)
+    result >= min(letters_in_place(answer, word), @words[0].letters.size - 1)
   }
 
   claim @words.has(answer) or any word in @words { result <= letters_in_place(answer, word) }
@@ -57,6 +57,8 @@ pub fn Clue.marks(self, answer: Word) -> Size {
 }
 
 pub fn Clue.full_marks(self) -> Size {
+  claim result == if @ruling is :stands(solution) { solution.words[0].letters.size } else { 0 }
+
   match @ruling {
     :stands(solution) => solution.full_marks()
     :withdrawn => 0

@@ -28,10 +28,24 @@ pub fn Word.new(typed: Str) -> Word {
 pub fn Word.is_blank(self) -> Bool { @letters.is_empty() }
 
 pub fn Word.text(self, between: Str = "") -> Text {
+  claim if between == "" {
+    utf8_chars(result) == codes(@letters.flat_map(letter => letter))
+  }
+
   var text = ""
   for at, letter in @letters {
+    invariant if between == "" {
+      utf8_chars(text) == codes(@letters[..at].flat_map(done => done))
+    }
+
     if at > 0 { text.add(between) }
-    for char in letter { text.push_char(char) }
+    spec before = utf8_chars(text)
+    for nth, char in letter {
+      invariant utf8_chars(text) == before + codes(letter[..nth])
+
+      proof utf8_push(text, Int(char))
+      text.push_char(char)
+    }
   }
 
   text
