@@ -210,3 +210,13 @@ test "no cell of an entry adds much more than its own length to any output" with
     expect printed.stdout.replace("X ", "X").size < 2 * long.size
   })
 }
+
+test "a fund isn't paid again when its contest's entries were saved without their Tamil"
+    with scenarios {
+  with_example(() => {
+    saved = entries_1.char_list().map(char => if char.utf8_size() > 1 { "?" } else { "{char}" })
+    write_file("s/week-1/entries.csv", saved.join(""))
+    expect run_command("winners s")
+      == refused("s/week-1/entries.csv:2: the Tamil has become ??, so this wasn't saved as UTF-8")
+  })
+}
