@@ -159,6 +159,26 @@ test "a whole number is read as it is, and any rounded one is refused" (number: 
   }
 }
 
+test "entries are refused if they've lost all their Tamil, but not for one reader's ??" {
+  for encodings in alphabet() {
+    word = "{encodings[0]}க"
+    lost = "?".repeat(word.char_count())
+    for rows in ["7,,\n8,_,", "7,kadal,-\n8,,_", "7,?,\n8,_ _,_."] {
+      text = "subscriber,1A,2D\n{rows}"
+      expect refusal(() => entries(text.replace("_", lost))).starts_with("3: the Tamil has become")
+      expect refusal(() => entries(text.replace("_", word) + "\n9,{lost},??")) == "accepted"
+      expect refusal(() => entries(text.replace("_", ""))) == "accepted"
+    }
+  }
+}
+
+test "what's written for a withdrawn clue doesn't decide whether the entries are refused" {
+  clues = key("1,பூ,,\n2,,,yes")
+  written = each("", "??", "கடல்")
+  expect refusal(() => read_entries("subscriber,1,2\n7,,{written}", clues, 1)) == "accepted"
+  expect refusal(() => read_entries("subscriber,1,2\n7,??,{written}", clues, 1)).starts_with("2: ")
+}
+
 test "no text makes a reader panic" (cell: Text) {
   _ = refusal(() => contests("{cell},{cell},{cell},{cell}"))
   _ = refusal(() => key("1,{cell},{cell},"))
