@@ -124,6 +124,7 @@ pub fn read_entries(text: Str, clues: [Clue], limit: EntryLimit) -> Mailbag {
   subscriber_at = entries.column("subscriber")
   name_at = entries.find_column("name")
   answer_columns = clues.map(clue => entries.column(clue.label))
+  refuse_lost_tamil(entries, clues)
 
   var mail = Mailbag(limit), cache = WordCache {}
   for row in entries.rows {
@@ -139,6 +140,15 @@ pub fn read_entries(text: Str, clues: [Clue], limit: EntryLimit) -> Mailbag {
   }
 
   mail
+}
+
+// A spreadsheet's plain CSV format saves each Tamil character as ?, so every answer would be blank.
+fn refuse_lost_tamil(entries: Sheet, clues: [Clue]) {
+  marked = clues.filter(clue => clue.ruling is :stands(_)).map(clue => entries.column(clue.label))
+  if entries.rows.any(row => marked.any(at => not row.cells[at].is_ascii())) { return }
+  if entries.rows.first_where(row => marked.any(at => row.cells[at].contains("??"))) is some(lost) {
+    fail lost.problem("the Tamil has become ??, so this wasn't saved as UTF-8")
+  }
 }
 
 fn read_sender(row: Row, column: Size) -> Subscriber {
