@@ -115,6 +115,7 @@ fn tally(label: Str, solution: Solution, given: [List<Word>]) -> ClueMistakes {
       }
     }
 
+    // Both counts are of people, and not of entries.
     invariant fooled == given[..at].count(mine => mine.any(answer => is_wrong(answer, solution)))
     invariant blank == given[..at].count(mine => mine.all(answer => answer.letters.size == 0))
 

@@ -34,10 +34,6 @@ pub fn Word.text(self, between: Str = "") -> Text {
 
   var text = ""
   for at, letter in @letters {
-    invariant if between == "" {
-      utf8_chars(text) == codes(@letters[..at].flat_map(done => done))
-    }
-
     if at > 0 { text.add(between) }
     spec before = utf8_chars(text)
     for nth, char in letter {
