@@ -10,12 +10,27 @@
   held down to the higher tier's, and the rest carries over.
 - **Which entries count when someone sends too many?** The earliest. Nobody is disqualified.
 - **Should senders be checked against a list of subscribers?** The spec gives none, so every number
-  is trusted. A reader who makes one up gets around the entry limit.
+  is trusted. A reader who makes one up gets around the entry limit. A mistyped number, 1,001 for
+  1001, or a second row of headings is a new subscriber too.
 - **Are look-alikes the same letter?** Taken as no: கெள typed for கௌ, or ா் for ர், has a different
-  vowel sign. The editor can list one as an allowed spelling.
+  vowel sign. It can cost a whole clue, as கெளரவம் earns 0 of 4. The editor can list one as an
+  allowed spelling.
+- **Is க்ஷ always one square?** Taken as yes, even where a space or a non-joiner parts it, so புக் ஷாப்
+  is worth 3 marks and not 4. Otherwise a word's letters would depend on the reader's keyboard.
+- **Does a symbol make an answer wrong?** Taken as yes: கடல் followed by ~, | or an emoji loses full
+  marks, though a full stop doesn't. Symbols could be ignored as punctuation is.
+- **Should the files be held to stricter rules?** Three slips can't be told from valid input, and
+  give wrong results with no warning. Each rule would also refuse some good files.
+  - A clue that's missing from the key isn't marked. Refusing unknown columns would catch that.
+  - Two answers in the key with a space or a line break for the | are read as one. Refusing spaces
+    in answers would catch that.
+  - In a file that's typed by hand, two stray quotes in a column swallow the entries between them.
+    Refusing line breaks in cells would catch that.
 - **Is the list of winners opened in a spreadsheet?** Subscriber numbers are written as they are, so
   one may show 12-3 as a date, or round a number of 12 digits. Import that column as text. Putting a
   ' before such numbers would stop that, but a program that pays from the list would read it too.
+  Likewise, Excel garbles the Tamil names unless the list is imported as UTF-8. A byte-order mark
+  would stop that, but a program might take it for part of the first heading.
 
 ## Rules that must always hold
 1. However my keyboard stores a letter, it scores the same.

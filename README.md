@@ -68,8 +68,8 @@ Proved, for entries and a key that have been read, in any run that doesn't stop 
 - **Prizes.** Each tier pays what's described above. Equal scores receive equal prizes, and a lower
   score never receives more. Prizes plus carryover equal the fund in whole rupees, in each contest
   and over the season.
-- **The season.** Each contest is judged with the last one's carryover, and changes no earlier
-  result.
+- **The season.** Each contest is judged with its own fund, shares and entry limit, and the last
+  one's carryover. It changes no earlier result.
 - **Winners.** The list has everyone who won a rupee or more, once each and best first, and nobody
   else. Its prizes and the carryover add up to the fund. The proof stops where each row is handed to
   the CSV writer.
@@ -77,8 +77,8 @@ Proved, for entries and a key that have been read, in any run that doesn't stop 
   winnings. A rank is one more than the number who scored more. The winnings and the carryover add
   up to the season's funds.
 - **Wrong answers.** Each clue that stands is listed once, with how many people it fooled and how
-  many left it blank, hardest first. Each wrong answer is listed once, with how many people gave it,
-  commonest first.
+  many left it blank, hardest first. Each wrong answer is listed once, in its own letters, with how
+  many people gave it, commonest first.
 - **Withdrawn clues.** What anyone wrote for one changes no score, prize, carryover, standing or
   count of wrong answers, nor which entries count.
 
@@ -90,7 +90,10 @@ Only tested:
 - That ஸ்ரீ's two encodings match, that ஶ and ஸ otherwise differ, and that vowel signs differ beside
   another script.
 - Which characters are ignored, except that none in Unicode's Tamil block is, which is proved.
-- Reading the files, telling who sent an entry, and playing the listed contests in order.
+- Reading the files, refusing damaged ones, and playing the listed contests in order.
+- Telling who sent an entry, which the entry limit and being paid once both depend on. The tests try
+  a number with every encoding of every letter, and with each invisible character, punctuation mark
+  and symbol, apart from those that stand for a letter, a digit or an accent.
 - All that's printed, including cutting the standings and the wrong answers to the length asked for.
   test/season.py compares the built program with a separate model, at up to 10,000 entries a contest.
 
