@@ -1,22 +1,6 @@
 # Notes
 
 ## Open questions for the owner
-- **Does a partly right answer earn marks?** The spec marks "by whole Tamil letters", so it does: a
-  mark for each letter in its right place, as in the squares of a grid. A dropped letter therefore
-  also costs the letters that it shifts.
-- **Can a subscriber win twice in one contest?** Taken as no. Their best entry is their score, and
-  "equal scores receive equal prizes" compares subscribers.
-- **What if a small lower tier would pay more per person than a crowded higher one?** Its prize is
-  held down to the higher tier's, and the rest carries over.
-- **Which entries count when someone sends too many?** The earliest. Nobody is disqualified.
-- **Should senders be checked against a list of subscribers?** The spec gives none, so every number
-  is trusted. A reader who makes one up gets around the entry limit. A mistyped number, 1,001 for
-  1001, or a second row of headings is a new subscriber too.
-- **Are look-alikes the same letter?** Taken as no: கெள typed for கௌ, or ா் for ர், has a different
-  vowel sign. It can cost a whole clue, as கெளரவம் earns 0 of 4. The editor can list one as an
-  allowed spelling.
-- **Is க்ஷ always one square?** Taken as yes, even where a space or a non-joiner parts it, so புக் ஷாப்
-  is worth 3 marks and not 4. Otherwise a word's letters would depend on the reader's keyboard.
 - **Does a symbol make an answer wrong?** Taken as yes: கடல் followed by ~, | or an emoji loses full
   marks, though a full stop doesn't. Symbols could be ignored as punctuation is.
 - **Should the files be held to stricter rules?** Three slips can't be told from valid input, and
@@ -26,11 +10,6 @@
     in answers would catch that.
   - In a file that's typed by hand, two stray quotes in a column swallow the entries between them.
     Refusing line breaks in cells would catch that.
-- **Is the list of winners opened in a spreadsheet?** Subscriber numbers are written as they are, so
-  one may show 12-3 as a date, or round a number of 12 digits. Import that column as text. Putting a
-  ' before such numbers would stop that, but a program that pays from the list would read it too.
-  Likewise, Excel garbles the Tamil names unless the list is imported as UTF-8. A byte-order mark
-  would stop that, but a program might take it for part of the first heading.
 
 ## Rules that must always hold
 1. However my keyboard stores a letter, it scores the same.
@@ -41,7 +20,18 @@
 6. A withdrawn clue is withdrawn for everyone: what anyone wrote for it changes nothing.
 
 ## Other rules
-- க்ஷ with any sign is one letter, and so is ஸ்ரீ, which is the same letter as ஶ்ரீ.
+- Letters earn marks by their place, as in the squares of a grid, so a dropped letter also costs the
+  letters that it shifts.
+- A subscriber wins at most once in a contest, by their best entry. Sending too many disqualifies
+  nobody: the earliest count.
+- A tier that would pay more per person than the one above is held down to it, and the rest carries
+  over.
+- Look-alikes differ: கெள typed for கௌ, or ா் for ர், has a different vowel sign. The editor can
+  list one as an allowed spelling.
+- க்ஷ with any sign is one letter, even where a reader's space or a non-joiner parts it. So is ஸ்ரீ,
+  which is the same letter as ஶ்ரீ.
+- Subscriber numbers are trusted for now, with no list to check them against. A made-up or mistyped
+  one, 1,001 for 1001, or a second row of headings is a new subscriber.
 - Control and formatting characters count as invisible, and are ignored in answers and in subscriber
   numbers.
 - Subscriber numbers match whatever their case, spaces, encoding or script of digits. Punctuation
@@ -64,5 +54,7 @@
 - Wrong answers are counted by people, from one contest's counted entries. Someone is fooled if any
   of their entries is wrong, and blank if all of them leave the clue empty. Withdrawn clues are left
   out.
+- The list of winners has no ' before a subscriber number, and no byte-order mark. For a
+  spreadsheet, import it as UTF-8, with that column as text.
 - A prize that rounds down to nothing isn't in the list of winners.
 - Nothing is saved between runs, so correcting an earlier contest changes what it carries over.
