@@ -220,3 +220,31 @@ test "a fund isn't paid again when its contest's entries were saved without thei
       == refused("s/week-1/entries.csv:2: the Tamil has become ??, so this wasn't saved as UTF-8")
   })
 }
+
+const two_clues = "1,தமிழ்,,\n2,மலை|குன்று,,"
+
+// A season of one contest, which shares 1,000 rupees 60 to 40. `clues` are the rows of its key.
+fn with_contest(clues: Str, entries: [Str], scene: fn()) {
+  files: List<(Text, Text)> = [
+    ("s/contests.csv", "contest,fund,shares,entry_limit\nw1,1000,60 40,1\n"),
+    ("s/w1/key.csv", "clue,answers,spellings,withdrawn\n{clues}\n"),
+    ("s/w1/entries.csv", "{entries.join("\n")}\n"),
+  ]
+  scenarios.run(main, autostart: false, files: files.map(x => (x.0[..], x.1.bytes)), scene)
+}
+
+fn expect_every_command_to_stop(message: Str) {
+  for command in ["report s", "winners s", "marks s S1"] {
+    expect run_command(command) == refused(message)
+  }
+}
+
+test "a clue that's missing from the key stops the run" with scenarios {
+  entries = ["subscriber,name,1,2,3", "S1,மீனா,தமிழ்,மழை,பொங்கல்", "S2,கயல்,தமிழ்,மலை,"]
+  with_contest(two_clues, entries, () => {
+    expect_every_command_to_stop(
+      "s/w1/entries.csv:1: \"3\" isn't a clue in the key, "
+        + "so add it to key.csv or correct the heading"
+    )
+  })
+}
