@@ -1,3 +1,4 @@
+import unicode
 import ./samples { alphabet, chars_where, invisible_chars }
 import ./sheet { Problem }
 
@@ -130,6 +131,40 @@ test "an empty row or an unused column doesn't stop the run" {
     "subscriber,1A,2D,Address,Address\n7,கடல்,மலை,1 Car St,Salem",
   )
   expect refusal(() => entries(padded)) == "accepted"
+}
+
+test "entries are read only if every numbered column has a clue, standing or withdrawn" {
+  labels = ["1", "2A", "மேல் ௩"]
+  rulings = labels.map(_ => each("yes", "no", "missing"))
+  var rows = "x,பூ,,"
+  for at, ruling in rulings {
+    if ruling != "missing" { rows.add("\n{labels[at]},பூ,,{ruling}") }
+  }
+
+  said = refusal(() => read_entries("\nsubscriber,x,{labels.join(",")}\n7,,,,", key(rows), 1))
+  if rulings.find("missing") is some(at) {
+    expect said.starts_with("2: \"{labels[at]}\" isn't a clue in the key")
+  } else {
+    expect said == "accepted"
+  }
+}
+
+test "an unused heading is refused exactly when it has a digit, of any script" {
+  clues = key("1A,பூ,,")
+  for char in chars_where(other => unicode.category(other).label is "Nd" | "Nl" | "No" | "Lu") {
+    for heading in ["{char}", "Q{char}", "{char} கீழ்"] {
+      said = refusal(() => read_entries("subscriber,{heading},phone,1a\n7,,12,பூ", clues, 1))
+      if unicode.category(char).label == "Nd" {
+        expect said.starts_with("1: \"{heading}\" isn't a clue in the key")
+      } else {
+        expect said == "accepted"
+      }
+    }
+  }
+}
+
+test "a mistyped clue heading is named" {
+  expect refusal(() => entries("subscriber,1A,௨D\n7,,")).starts_with("1: \"௨D\" isn't a clue")
 }
 
 test "a damaged entry is refused, and not skipped" {
