@@ -17,7 +17,7 @@ the input, 2 for a wrong command line, and 3 if the output couldn't be written.
 ## A season's files
 
 A season is a folder of CSV files in UTF-8, like [example/](example). Columns are found by their
-headings, and any others are ignored.
+headings, and others are ignored, unless they look like [a slip](#slips-that-stop-the-run).
 
 **contests.csv** lists the contests in order. `fund` is the week's new money in rupees, and `shares`
 are the percentages for the best score, the second best and so on, which add up to 100.
@@ -39,6 +39,15 @@ that the editor allows. Put `|` between them.
 
     subscriber,name,1,2,3,4
     S101,மீனா,பொங்கல்,ஐயா,மழை,கடல்
+
+## Slips that stop the run
+
+Every command then exits with 1 and prints no results. The message gives the file, the line where
+the first such row begins, and what to correct.
+
+- **A clue that's missing from the key.** A heading in entries.csv that has a digit, of any script,
+  must be a clue in the key, standing or withdrawn. So `phone` is ignored, but `phone 2` has to be
+  renamed. A missing clue with no digit in its label goes unnoticed, and ², ② and ௰ aren't digits.
 
 ## How it's judged
 

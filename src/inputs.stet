@@ -123,6 +123,7 @@ pub fn read_entries(text: Str, clues: [Clue], limit: EntryLimit) -> Mailbag {
   entries = Sheet.read(text)
   subscriber_at = entries.column("subscriber")
   name_at = entries.find_column("name")
+  refuse_missing_clues(entries.headings, clues)
   answer_columns = clues.map(clue => entries.column(clue.label))
   refuse_lost_tamil(entries, clues)
 
@@ -140,6 +141,18 @@ pub fn read_entries(text: Str, clues: [Clue], limit: EntryLimit) -> Mailbag {
   }
 
   mail
+}
+
+// A heading with a digit is taken for a clue's, whose answers would otherwise go unmarked.
+fn refuse_missing_clues(headings: Row, clues: [Clue]) {
+  labels = Set.of(clues.map(clue => tamil.name_key(clue.label)))
+  for heading in headings.cells {
+    if heading.char_list().any(unicode.is_digit) and not labels.has(tamil.name_key(heading)) {
+      fail headings.problem(
+        "\"{heading}\" isn't a clue in the key, so add it to key.csv or correct the heading"
+      )
+    }
+  }
 }
 
 // A spreadsheet's plain CSV format saves each Tamil character as ?, so every answer would be blank.

@@ -10,7 +10,9 @@ pub data Row { line: Size, cells: List<Text> }
 
 pub fn Row.problem(self, message: Str) -> Problem { Problem { line: @line, message } }
 
-pub type Sheet { headings: Row, pub readonly rows: List<Row> }
+// `headings` are as they were typed, and `keys` are what they're matched by.
+pub type Sheet { pub readonly headings: Row, keys: List<Text>, pub readonly rows: List<Row> }
+  claim @keys.size == @headings.cells.size
   claim every row in @rows { row.cells.size == @headings.cells.size }
 
 pub fn Sheet.read(text: Str) -> Sheet {
@@ -18,13 +20,12 @@ pub fn Sheet.read(text: Str) -> Sheet {
     fail Problem { line: e.line, message: "{e.kind.message()}" }
   }
 
-  first = if rows.is_empty() { Row { line: 1, cells: [] } } else { rows.remove(0) }
-  headings = Row { ..first, cells: first.cells.map(heading => tamil.name_key(heading)) }
+  headings = if rows.is_empty() { Row { line: 1, cells: [] } } else { rows.remove(0) }
   if rows.first_where(row => row.cells.size != headings.cells.size) is some(uneven) {
     fail uneven.problem("a row has a different number of cells than the header")
   }
 
-  Sheet { headings, rows }
+  Sheet { headings, keys: headings.cells.map(heading => tamil.name_key(heading)), rows }
 }
 
 fn filled_rows(text: Str) -> List<Row> {
@@ -51,8 +52,8 @@ fn is_empty_cell(cell: Str) -> Bool {
 // Only a heading that's looked for has to be unique.
 pub fn Sheet.find_column(self, heading: Str) -> Size? {
   key = tamil.name_key(heading)
-  at = try @headings.cells.find(key)
-  if @headings.cells[at + 1..].has(key) {
+  at = try @keys.find(key)
+  if @keys[at + 1..].has(key) {
     fail @headings.problem("two columns are headed \"{heading}\"")
   }
 
