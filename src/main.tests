@@ -248,3 +248,24 @@ test "a clue that's missing from the key stops the run" with scenarios {
     )
   })
 }
+
+const space_advice = "has a space or a line break, so put | between answers or join the words"
+
+test "a space typed for | stops the run" with scenarios {
+  entries = [
+    "subscriber,name,1,2",
+    "S1,மீனா,தமிழ்,மலை",
+    "S2,கயல்,தமிழ்,குன்று",
+    "S3,அன்பு,தமிழ்,மழை",
+  ]
+  with_contest("1,தமிழ்,,\n2,மலை குன்று,,", entries, () => {
+    expect_every_command_to_stop("s/w1/key.csv:3: \"மலை குன்று\" {space_advice}")
+  })
+}
+
+test "a line break between allowed spellings stops the run" with scenarios {
+  entries = ["subscriber,name,1,2", "S1,மீனா,தமிழ்,அவ்வை"]
+  with_contest("1,தமிழ்,,\n2,ஔவை,\"அவ்வை\nஅவ்வய்\",", entries, () => {
+    expect_every_command_to_stop("s/w1/key.csv:3: \"அவ்வை\\nஅவ்வய்\" {space_advice}")
+  })
+}
