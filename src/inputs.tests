@@ -77,6 +77,30 @@ test "a key takes an answer exactly when it's spelled with the alphabet" {
   }
 }
 
+// The second is one letter to a reader, who may part it with a space.
+const parted_words = ["மலை_குன்று", "புக்_ஷாப்", "பூ|மலை\u{200c}_\u{200c}குன்று|கடல்"]
+
+test "a key refuses every space between letters, and ignores what else can't be seen" {
+  (row, word) = (each("\"*\",", "பூ,\"*\""), each(parted_words))
+  for char in invisible_chars() {
+    rows = "1,பூ,,\n2,{row.replace("*", word)},"
+    typed = rows.replace("_", "{char}")
+    if char.is_space() {
+      said = refusal(() => key(typed))
+      expect said.starts_with("3: ") and said.contains("has a space or a line break")
+    } else {
+      expect key(typed) == key(rows.replace("_", ""))
+    }
+  }
+}
+
+test "a key may have spaces beside |, and anywhere in a withdrawn clue" {
+  rows = "1,\"_மலை_|_|_குன்று_\",\"_வரை_|_\",\n2,\"கடல்_ஆழி\",\"கடல்_ஆழி\",yes"
+  for char in invisible_chars() {
+    expect key(rows.replace("_", "{char} {char}")) == key(rows.replace("_", ""))
+  }
+}
+
 test "an allowed spelling may be a look-alike that isn't spelled with the alphabet" {
   expect key("1,அவர்,அவ\u{bbe}\u{bcd},")[0].ruling
     == :stands(Solution { words: [Word("அவர்"), Word("அவ\u{bbe}\u{bcd}")] })
