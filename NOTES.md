@@ -3,10 +3,8 @@
 ## Open questions for the owner
 - **Does a symbol make an answer wrong?** Taken as yes: கடல் followed by ~, | or an emoji loses full
   marks, though a full stop doesn't. Symbols could be ignored as punctuation is.
-- **Should the files be held to stricter rules?** Two slips can't be told from valid input, and
-  give wrong results with no warning. Each rule would also refuse some good files.
-  - Two answers in the key with a space or a line break for the | are read as one. Refusing spaces
-    in answers would catch that.
+- **Should the files be held to stricter rules?** One slip can't be told from valid input, and
+  gives wrong results with no warning. The rule would also refuse some good files.
   - In a file that's typed by hand, two stray quotes in a column swallow the entries between them.
     Refusing line breaks in cells would catch that.
 

@@ -48,6 +48,10 @@ the first such row begins, and what to correct.
 - **A clue that's missing from the key.** A heading in entries.csv that has a digit, of any script,
   must be a clue in the key, standing or withdrawn. So `phone` is ignored, but `phone 2` has to be
   renamed. A missing clue with no digit in its label goes unnoticed, and ², ② and ௰ aren't digits.
+- **A space typed for `|`.** An answer or an allowed spelling in the key can't have a space or a line
+  break between its letters, so type an answer of two words joined, as in the grid. Spaces beside `|`
+  are fine, and a withdrawn clue's answers aren't checked. Two answers with nothing between them, or
+  only a character such as a zero-width space, are still read as one.
 
 ## How it's judged
 

@@ -100,6 +100,13 @@ fn read_words(row: Row, column: Size) -> List<Word> {
       fail row.problem("\"{typed}\" must be in Tamil letters only, with | between answers")
     }
 
+    // `Word` ignores spaces, so one that was typed for | would run two answers together.
+    if unicode.trim_where(typed, tamil.is_invisible).char_list().any(char => char.is_space()) {
+      fail row.problem(
+        "\"{typed}\" has a space or a line break, so put | between answers or join the words"
+      )
+    }
+
     word = Word(typed)
     if not word.is_blank() { words.push(word) }
   }

@@ -266,6 +266,6 @@ test "a space typed for | stops the run" with scenarios {
 test "a line break between allowed spellings stops the run" with scenarios {
   entries = ["subscriber,name,1,2", "S1,மீனா,தமிழ்,அவ்வை"]
   with_contest("1,தமிழ்,,\n2,ஔவை,\"அவ்வை\nஅவ்வய்\",", entries, () => {
-    expect_every_command_to_stop("s/w1/key.csv:3: \"அவ்வை\\nஅவ்வய்\" {space_advice}")
+    expect_every_command_to_stop("s/w1/key.csv:3: \"அவ்வை\\x0aஅவ்வய்\" {space_advice}")
   })
 }
