@@ -269,3 +269,18 @@ test "a line break between allowed spellings stops the run" with scenarios {
     expect_every_command_to_stop("s/w1/key.csv:3: \"அவ்வை\\x0aஅவ்வய்\" {space_advice}")
   })
 }
+
+const swallowed =
+  "a cell has a line break and a row's worth of commas, so remove the stray quotes or the break"
+
+test "two stray quotes that swallow entries stop the run" with scenarios {
+  entries = [
+    "subscriber,name,1,2",
+    "S1,மீனா,தமிழ்,\"மழை",
+    "S2,கயல்,தமிழ்,மலை",
+    "S3,அன்பு,தமில்,மழை\"",
+  ]
+  with_contest(two_clues, entries, () => {
+    expect_every_command_to_stop("s/w1/entries.csv:2: {swallowed}")
+  })
+}
