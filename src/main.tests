@@ -284,3 +284,19 @@ test "two stray quotes that swallow entries stop the run" with scenarios {
     expect_every_command_to_stop("s/w1/entries.csv:2: {swallowed}")
   })
 }
+
+test "two stray quotes stop the run in any column of any file" with scenarios {
+  (path, text) = each(
+    ("s/contests.csv", contests),
+    ("s/week-2/key.csv", key_2),
+    ("s/week-2/entries.csv", entries_2),
+  )
+  var rows = text.lines().map(line => "{line},unused".split(',').map(cell => copy cell))
+  (column, first) = (each(0..rows[0].size), each(0, 1))
+  rows[first][column].insert(0, "\"")
+  rows[2][column].push('"')
+  with_example(() => {
+    write_file(path, rows.map(cells => cells.join(",")).join("\n"))
+    expect_every_command_to_stop("{path}:{first + 1}: {swallowed}")
+  })
+}

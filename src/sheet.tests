@@ -30,3 +30,46 @@ test "a row that's short, long or wiped out by a crash is refused" {
   row = each("1", "1,2,3", "1,2,", "\u{0}\u{0}\u{0}")
   expect Sheet.read("a,b\n\n{row}") fails Problem { line: 3, .. }
 }
+
+// Row 0 is the headings. A place is a row, and how far the quote is into that row's cell.
+fn with_stray_quotes(rows: [List<Text>], column: Size, places: [(Int, Int)]) -> List<Text> {
+  var typed = copy rows
+  for (row, at) in places { typed[row][column].insert(at, "\"") }
+  typed.map(cells => cells.join(","))
+}
+
+test "two stray quotes in one column never cost a row, wherever they are" {
+  (width, ending) = (each(2..=4), each("\n", "\r\n", "\n\n"))
+  (column, filling) = (each(0..width), each("", "ab", " "))
+  var rows: List<List<Text>> = List.filled(4, List.filled(width, "x"))
+  for edit row in rows { row[column] = filling }
+
+  for first in 0..rows.size {
+    for last in first + 1..rows.size {
+      for opens in 0..=filling.size {
+        for closes in 0..=filling.size {
+          lines = with_stray_quotes(rows, column, [(first, opens), (last, closes)])
+          expect Sheet.read(lines.join(ending)) fails Problem { .. }
+        }
+      }
+
+      // Only these quotes make valid CSV.
+      lines = with_stray_quotes(rows, column, [(first, 0), (last, filling.size)])
+      line = 1 + first * ending.count("\n")
+      expect Sheet.read(lines.join(ending)) fails Problem { line: (line), .. }
+    }
+  }
+}
+
+test "a cell is refused exactly when it has a line break and a row's worth of commas" {
+  (width, commas) = (each(2..=5), each(0..=6))
+  (gap, shape) = (each(" ", "\n", "\r\n", "\r"), each("_x*", "x_*y", "x*_"))
+  cell = shape.replace("_", gap).replace("*", ",".repeat(commas))
+  rest = ",".repeat(width - 1)
+  text = "a{rest}\n\"{cell}\"{rest}"
+  if gap != " " and commas + 1 >= width {
+    expect Sheet.read(text) fails Problem { line: 2, .. }
+  } else {
+    expect column_of(text, "a") == [cell.trim()]
+  }
+}
