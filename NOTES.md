@@ -3,10 +3,6 @@
 ## Open questions for the owner
 - **Does a symbol make an answer wrong?** Taken as yes: கடல் followed by ~, | or an emoji loses full
   marks, though a full stop doesn't. Symbols could be ignored as punctuation is.
-- **Should the files be held to stricter rules?** One slip can't be told from valid input, and
-  gives wrong results with no warning. The rule would also refuse some good files.
-  - In a file that's typed by hand, two stray quotes in a column swallow the entries between them.
-    Refusing line breaks in cells would catch that.
 
 ## Rules that must always hold
 1. However my keyboard stores a letter, it scores the same.
@@ -14,7 +10,9 @@
 3. Nobody has more entries counted than the limit, and nobody loses an entry that's within it.
 4. Equal scores receive equal prizes, and nobody who scored less than me is paid more.
 5. The prizes and the carryover add up to the fund, in whole rupees.
-6. A withdrawn clue is withdrawn for everyone: what anyone wrote for it changes nothing.
+6. A withdrawn clue is withdrawn for everyone: what anyone wrote for it changes nothing. Damage to
+   the file still stops the run, even in that clue's column.
+7. If a run gives results, two stray quotes in one column have cost nobody their entry.
 
 ## Other rules
 - Letters earn marks by their place, as in the squares of a grid, so a dropped letter also costs the

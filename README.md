@@ -52,6 +52,11 @@ the first such row begins, and what to correct.
   break between its letters, so type an answer of two words joined, as in the grid. Spaces beside `|`
   are fine, and a withdrawn clue's answers aren't checked. Two answers with nothing between them, or
   only a character such as a zero-width space, are still read as one.
+- **Two stray quotes,** which make one cell of the rows between them. In all three kinds of file, no
+  cell can have both a line break (LF or CR) and as many commas as the file has columns, less one.
+  That holds in every column, even an unused one or a withdrawn clue's, so a real address with that
+  many commas has to go on one line. Other cells can have line breaks. It relies on the rows being
+  whole: quotes around two rows that also lack cells can go unnoticed.
 
 ## How it's judged
 

@@ -151,6 +151,12 @@ test "what anyone wrote for a withdrawn clue changes nothing, that week or later
       outputs.push(commands.map(command => run_command(command)))
     }
 
+    // This is damage to the file, in any column.
+    if (typed.has('\n') or typed.has('\r')) and typed.count(",") >= 5 {
+      expect outputs[1].all(output => output == refused("s/week-1/entries.csv:2: {swallowed}"))
+      return
+    }
+
     expect outputs[0] == outputs[1]
     expect outputs[1].all(output => output.exit_code == 0)
     expect outputs[1][0].stdout == example_report

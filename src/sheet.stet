@@ -16,7 +16,7 @@ pub type Sheet { pub readonly headings: Row, keys: List<Text>, pub readonly rows
   claim every row in @rows { row.cells.size == @headings.cells.size }
 
 pub fn Sheet.read(text: Str) -> Sheet {
-  var rows = filled_rows(text) catch e {
+  var rows = filled_rows(text) catch csv.ParseError(e) {
     fail Problem { line: e.line, message: "{e.kind.message()}" }
   }
 
@@ -33,11 +33,25 @@ fn filled_rows(text: Str) -> List<Row> {
   while reader.next() {
     // A spreadsheet saves an empty row as a line of commas.
     if reader.row.all(cell => is_empty_cell(cell)) { continue }
-    cells = reader.row.map(cell => copy unicode.trim(cell))
-    rows.push(Row { line: reader.line, cells })
+    row = Row { line: reader.line, cells: reader.row.map(cell => copy unicode.trim(cell)) }
+    columns = rows.first()?.cells.size else row.cells.size
+    if reader.row.any(cell => swallows_rows(cell, columns)) {
+      fail row.problem(
+        "a cell has a line break and a row's worth of commas, "
+          + "so remove the stray quotes or the break"
+      )
+    }
+
+    rows.push(row)
   }
 
   rows
+}
+
+// Two stray quotes in a column make one cell of the end of a row, any rows between, and the start
+// of another. Pass the cell untrimmed, since its line break may be at either end.
+fn swallows_rows(cell: Str, columns: Size) -> Bool {
+  (cell.has('\n') or cell.has('\r')) and cell.count(",") >= columns - 1
 }
 
 // Zero bytes don't count, since a crash can leave them where rows were.
