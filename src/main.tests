@@ -306,3 +306,13 @@ test "two stray quotes stop the run in any column of any file" with scenarios {
     expect_every_command_to_stop("{path}:{first + 1}: {swallowed}")
   })
 }
+
+const lost_tamil = "the Tamil has become ??, so this wasn't saved as UTF-8. Restore the entry, "
+  + "or if the reader really typed ??, emptying those cells will do"
+
+test "entries that lost their Tamil stop the run, though others kept theirs" with scenarios {
+  entries = ["subscriber,name,1,2", "S1,மீனா,தமில்,மழை", "S2,????,?????,???", "S3,?????,?????,??????"]
+  with_contest(two_clues, entries, () => {
+    expect_every_command_to_stop("s/w1/entries.csv:3: {lost_tamil}")
+  })
+}
