@@ -231,6 +231,28 @@ test "entries are refused if they've lost all their Tamil, but not for one reade
   }
 }
 
+test "each entry is judged alone for lost Tamil, and the first that lost it is named" {
+  // A Tamil name or a withdrawn clue's answer saves nothing, and nor does being over the limit.
+  kinds = [
+    ("மீனா,கடல்,மலை,", false),
+    ("????,??,மலை,??", false),
+    ("????,,,??", false),
+    (",?,?,", false),
+    (",kadal,? ?,", false),
+    ("????,????,???,????", true),
+    ("மீனா,,??,கடல்", true),
+    (",kadal,ma??,", true),
+  ]
+  sent = List.filled_by(3, _ => each(kinds))
+  text = "subscriber,name,1,2,3\n{sent.map(entry => "7,{entry.0}").join("\n")}"
+  said = refusal(() => read_entries(text, key("1,கடல்,,\n2,மலை,,\n3,,,yes"), 1))
+  if sent.find_where(entry => entry.1) is some(at) {
+    expect said.starts_with("{at + 2}: the Tamil has become ??")
+  } else {
+    expect said == "accepted"
+  }
+}
+
 test "what's written for a withdrawn clue doesn't decide whether the entries are refused" {
   clues = key("1,பூ,,\n2,,,yes")
   written = each("", "??", "கடல்")
