@@ -39,8 +39,7 @@
   that gives one.
 - A mistake in any file, such as an entry with no subscriber or the wrong number of cells, stops the
   run with no results. Empty rows are skipped.
-- Entries whose answers are all ASCII, with ?? among them, stop the run too, since that's what a
-  spreadsheet's plain CSV format makes of Tamil. Among Tamil answers, ?? is just blank.
+- An entry that has lost its Tamil stops the run even if it's over the limit.
 - The key's answers and spellings must be in Tamil script, without punctuation. The answers must
   also be whole letters, with no numeral or stray sign. A withdrawn clue needs no answer.
   `withdrawn` is yes or ஆம், or else no, இல்லை or empty.

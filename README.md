@@ -57,6 +57,10 @@ the first such row begins, and what to correct.
   That holds in every column, even an unused one or a withdrawn clue's, so a real address with that
   many commas has to go on one line. Other cells can have line breaks. It relies on the rows being
   whole: quotes around two rows that also lack cells can go unnoticed.
+- **An entry that has lost its Tamil,** as it does in a spreadsheet's plain CSV format. That's one whose
+  answers to the clues that stand are all ASCII, with `??` in any of them. If the reader really typed
+  `??`, empty those cells. Beside an answer that has Tamil or anything else outside ASCII, `??` is just
+  blank. A lone `?`, or Tamil that's garbled in another way, goes unnoticed.
 
 ## How it's judged
 

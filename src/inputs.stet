@@ -165,9 +165,14 @@ fn refuse_missing_clues(headings: Row, clues: [Clue]) {
 // A spreadsheet's plain CSV format saves each Tamil character as ?, so every answer would be blank.
 fn refuse_lost_tamil(entries: Sheet, clues: [Clue]) {
   marked = clues.filter(clue => clue.ruling is :stands(_)).map(clue => entries.column(clue.label))
-  if entries.rows.any(row => marked.any(at => not row.cells[at].is_ascii())) { return }
-  if entries.rows.first_where(row => marked.any(at => row.cells[at].contains("??"))) is some(lost) {
-    fail lost.problem("the Tamil has become ??, so this wasn't saved as UTF-8")
+  for row in entries.rows {
+    is_ascii = marked.all(at => row.cells[at].is_ascii())
+    if is_ascii and marked.any(at => row.cells[at].contains("??")) {
+      fail row.problem(
+        "the Tamil has become ??, so this wasn't saved as UTF-8. Restore the entry, "
+          + "or if the reader really typed ??, emptying those cells will do"
+      )
+    }
   }
 }
 

@@ -218,14 +218,16 @@ test "a whole number is read as it is, and any rounded one is refused" (number: 
   }
 }
 
-test "entries are refused if they've lost all their Tamil, but not for one reader's ??" {
+test "entries are refused if they've lost their Tamil, but not for ?? beside a Tamil answer" {
   for encodings in alphabet() {
     word = "{encodings[0]}க"
     lost = "?".repeat(word.char_count())
     for rows in ["7,,\n8,_,", "7,kadal,-\n8,,_", "7,?,\n8,_ _,_."] {
       text = "subscriber,1A,2D\n{rows}"
       expect refusal(() => entries(text.replace("_", lost))).starts_with("3: the Tamil has become")
-      expect refusal(() => entries(text.replace("_", word) + "\n9,{lost},??")) == "accepted"
+      kept = text.replace("_", word)
+      expect refusal(() => entries("{kept}\n9,{lost},??")).starts_with("4: the Tamil has become")
+      expect refusal(() => entries("{kept}\n9,{word},??")) == "accepted"
       expect refusal(() => entries(text.replace("_", ""))) == "accepted"
     }
   }

@@ -222,8 +222,7 @@ test "a fund isn't paid again when its contest's entries were saved without thei
   with_example(() => {
     saved = entries_1.char_list().map(char => if char.utf8_size() > 1 { "?" } else { "{char}" })
     write_file("s/week-1/entries.csv", saved.join(""))
-    expect run_command("winners s")
-      == refused("s/week-1/entries.csv:2: the Tamil has become ??, so this wasn't saved as UTF-8")
+    expect run_command("winners s") == refused("s/week-1/entries.csv:2: {lost_tamil}")
   })
 }
 
@@ -314,5 +313,18 @@ test "entries that lost their Tamil stop the run, though others kept theirs" wit
   entries = ["subscriber,name,1,2", "S1,மீனா,தமில்,மழை", "S2,????,?????,???", "S3,?????,?????,??????"]
   with_contest(two_clues, entries, () => {
     expect_every_command_to_stop("s/w1/entries.csv:3: {lost_tamil}")
+  })
+}
+
+test "files that only resemble those slips are read" with scenarios {
+  entries = [
+    "subscriber,name,phone,address,1,2,3",
+    "S1,மீனா,9876543210,\"12, Car Street,\nMadurai\",தமிழ்,\"குன்\nறு\",கடல்",
+    "S2,கயல்,,,தமிழ்,??,",
+    "S3,அன்பு,,,,,??",
+  ]
+  with_contest("1,தமிழ்,,\n2,மலை | குன்று,,\n3,கடல் ஆழி,,yes", entries, () => {
+    expect run_command("winners s")
+      == CommandResult { stdout: "subscriber,name,score,prize\nS1,மீனா,5,600\nS2,கயல்,3,400\n" }
   })
 }
