@@ -328,3 +328,68 @@ test "files that only resemble those slips are read" with scenarios {
       == CommandResult { stdout: "subscriber,name,score,prize\nS1,மீனா,5,600\nS2,கயல்,3,400\n" }
   })
 }
+
+test "a right answer with an emoji is paid as one with a full stop is" with scenarios {
+  entries = [
+    "subscriber,name,1,2",
+    "S1,மீனா,தமிழ்,மலை🙏",
+    "S2,கயல்,தமிழ்,மலை.",
+    "S3,அன்பு,தமிழ்,மழை🙏",
+    "S4,யாழினி,தமிழ்~,❤\u{fe0f}குன்று|",
+  ]
+  expected = """
+    subscriber,name,score,prize
+    S1,மீனா,5,200
+    S2,கயல்,5,200
+    S4,யாழினி,5,200
+    S3,அன்பு,4,200
+
+    """
+  with_contest(two_clues, entries, () => {
+    expect run_command("winners s") == CommandResult { stdout: expected }
+  })
+}
+
+test "symbols alone are blank, and don't make another wrong answer" with scenarios {
+  entries = [
+    "subscriber,name,1,2",
+    "S1,மீனா,தமிழ்,🤔",
+    "S2,கயல்,தமிழ்,மழை👍🏽",
+    "S3,அன்பு,தமிழ்,மழை",
+    "S4,யாழினி,தமிழ்,மலை₹",
+  ]
+  expected = """
+    Contest          w1
+    Subscribers      4
+    Entries          4 counted, 0 over the limit of 1 each
+    Full marks       5
+    Withdrawn clues  none
+
+    PRIZES
+    Tier  Share  Score  Winners  Each  Total
+       1    60%      5        1  ₹600   ₹600
+       2    40%      4        2  ₹200   ₹400
+
+    Brought forward      ₹0
+    Added            ₹1,000
+    Fund             ₹1,000
+    Prizes           ₹1,000
+    Carried over         ₹0
+
+    SEASON STANDINGS after 1 contest
+    Rank  Score  Contests   Won  Subscriber  Name
+       1      5         1  ₹600  S4          யாழினி
+       2      4         1  ₹200  S2          கயல்
+       2      4         1  ₹200  S3          அன்பு
+       4      3         1    ₹0  S1          மீனா
+
+    CLUES THAT FOOLED MOST PEOPLE
+    Clue  Fooled  Blank  Answer: commonest wrong answers
+    2          2      1  மலை: மழை (2)
+    1          0      0  தமிழ்: none
+
+    """
+  with_contest(two_clues, entries, () => {
+    expect run_command("report s") == CommandResult { stdout: expected }
+  })
+}
