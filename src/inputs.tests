@@ -1,5 +1,5 @@
 import unicode
-import ./samples { alphabet, chars_where, invisible_chars }
+import ./samples { alphabet, chars_where, invisible_chars, symbols }
 import ./sheet { Problem }
 
 fn contests(rows: Str) -> List<Terms> { read_contests("contest,fund,shares,entry_limit\n{rows}") }
@@ -98,6 +98,14 @@ test "a key may have spaces beside |, and anywhere in a withdrawn clue" {
   rows = "1,\"_மலை_|_|_குன்று_\",\"_வரை_|_\",\n2,\"கடல்_ஆழி\",\"கடல்_ஆழி\",yes"
   for char in invisible_chars() {
     expect key(rows.replace("_", "{char} {char}")) == key(rows.replace("_", ""))
+  }
+}
+
+test "a key can't have a symbol that would be ignored in a reader's answer" {
+  row = each("\"மலை_\",", "மலை,\"_வரை\"", "மலை,\"_\"")
+  for symbol in symbols().filter(char => char != '|' and not tamil.is_invisible(char)) {
+    said = refusal(() => key("1,{row.replace("_", "{symbol}")},"))
+    expect (symbol, said.starts_with("2: ")) == (symbol, true)
   }
 }
 

@@ -59,3 +59,10 @@ pub fn invisible_chars() -> List<Char> {
   chars_where(char => unicode.category(char).label is "Cc" | "Cf" | "Zs" | "Zl" | "Zp")
     + blanks.char_list()
 }
+
+// All that Unicode classes as symbols, apart from those in its Tamil block.
+pub fn symbols() -> List<Char> {
+  chars_where(char => {
+    unicode.category(char).label is "Sm" | "Sc" | "Sk" | "So" and char is not '\u{b80}'..='\u{bff}'
+  })
+}

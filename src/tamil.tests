@@ -1,4 +1,4 @@
-import ./samples { alphabet, invisible_chars }
+import ./samples { alphabet, chars_where, invisible_chars, symbols }
 
 fn spelled_out(typed: Str) -> Text { Word(typed).text(between: " ") }
 
@@ -91,4 +91,46 @@ test "only shri makes ஶ and ஸ the same" {
 
 test "a word's text reads back as the same word" (typed: Text) {
   expect Word(Word(typed).text()) == Word(typed)
+}
+
+test "no symbol before or after an answer changes it, however it's stored" {
+  // The last ones begin with a mark that the symbol could take for its own, or be sorted around.
+  typed = each("", "மலை", "கடல்", "ma", "\u{bc6}கா", "\u{338}மலை", ". \u{301}பூ", "\u{bcd}\u{301}க")
+  for symbol in symbols() {
+    for stored in ["{symbol}", unicode.nfd("{symbol}")] {
+      expect (symbol, Word(stored + typed)) == (symbol, Word(typed))
+      expect (symbol, Word(typed + stored)) == (symbol, Word(typed))
+    }
+  }
+}
+
+test "no symbol before or after any text changes it" (typed: Text) {
+  for symbol in ["~", "=", "≠", "¨", "\u{385}", "\u{2adc}", "\u{1d160}", "🙏"] {
+    expect Word(symbol + typed) == Word(typed) and Word(typed + symbol) == Word(typed)
+  }
+}
+
+test "an emoji of several characters is ignored whole" {
+  flag = "🏴\u{e0067}\u{e0062}\u{e0065}\u{e006e}\u{e0067}\u{e007f}"
+  emoji = each("👍🏽", "❤\u{fe0f}", "👩\u{200d}👩\u{200d}👧", "🇮🇳", flag)
+  expect Word("{emoji}மலை{emoji}") == Word("மலை")
+}
+
+test "a symbol inside a letter takes no vowel sign with it" {
+  for symbol in symbols() {
+    expect Word("க{symbol}\u{bc6}{symbol}\u{bbe}டி") == Word("கொடி")
+    for sign in signs.chars { expect Word("க{symbol}{sign}") == Word("க{sign}") }
+  }
+}
+
+test "a mark that's no part of a symbol still makes a different word" {
+  for mark in chars_where(char => is_sign(char) and not is_invisible(char)) {
+    expect Word("மலை{mark}") != Word("மலை")
+    expect Word("மலை~{mark}") == Word("மலை{mark}")
+    expect Word("≠மலை{mark}") == Word("மலை{mark}")
+  }
+}
+
+test "the Tamil block's symbols are kept" {
+  for symbol in "௳௴௵௶௷௸௹௺".chars { expect spelled_out("மலை{symbol}") == "ம லை {symbol}" }
 }

@@ -43,6 +43,11 @@ def stored(word):
     return "".join(rng.choice(ENCODINGS[letter]) for letter in word) + padding
 
 
+def as_sent(word):
+    before, after = rng.choices([""] * 12 + ["~", "|", "₹", "👍🏽", "≠", "=\u0338"], k=2)
+    return before + stored(word) + after
+
+
 def attempt(words, skill):
     word = rng.choice(words)
     if rng.random() < skill:
@@ -73,7 +78,7 @@ def write_contest(name, entry_count):
         sender, skill = f"S{rng.randint(0, entry_count // 2)}", rng.random()
         entries.append((sender, [attempt(words, skill) for words in key.values()]))
     write_csv(f"season/{name}/entries.csv", [["subscriber", *key]] + [
-        [sender.replace("S", rng.choice(["S", "s-"])), *map(stored, answers)]
+        [sender.replace("S", rng.choice(["S", "s-"])), *map(as_sent, answers)]
         for sender, answers in entries
     ])
     return {clue: words for clue, words in key.items() if clue not in withdrawn}, entries
