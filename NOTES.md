@@ -1,8 +1,9 @@
 # Notes
 
 ## Open questions for the owner
-- **Does a symbol make an answer wrong?** Taken as yes: கடல் followed by ~, | or an emoji loses full
-  marks, though a full stop doesn't. Symbols could be ignored as punctuation is.
+- **Should the few emoji that Unicode doesn't class as symbols be ignored too?** Taken as no. They're
+  ℹ️, which is a letter, and the twelve keycaps, such as 1️⃣ and #️⃣. One of those in an answer loses
+  full marks, as a digit does.
 
 ## Rules that must always hold
 1. However my keyboard stores a letter, it scores the same.
@@ -13,6 +14,7 @@
 6. A withdrawn clue is withdrawn for everyone: what anyone wrote for it changes nothing. Damage to
    the file still stops the run, even in that clue's column.
 7. If a run gives results, two stray quotes in one column have cost nobody their entry.
+8. Adding a symbol from outside the Tamil block before or after an answer never changes its marks.
 
 ## Other rules
 - Letters earn marks by their place, as in the squares of a grid, so a dropped letter also costs the
@@ -29,6 +31,9 @@
   one, 1,001 for 1001, or a second row of headings is a new subscriber.
 - Control and formatting characters count as invisible, and are ignored in answers and in subscriber
   numbers.
+- A stray stroke or accent that could be part of a symbol, as U+0338 is of ≠, is ignored before an
+  answer's first letter. Otherwise rule 8 would fail for a = typed before it. Anywhere else, a mark
+  that isn't part of a symbol is kept.
 - Subscriber numbers match whatever their case, spaces, encoding or script of digits. Punctuation
   and symbols only matter between digits, and a plain number's leading zeros are dropped. They're
   printed in that form. One that a spreadsheet has rounded, such as 9.19877E+11, stops the run.
@@ -40,9 +45,9 @@
 - A mistake in any file, such as an entry with no subscriber or the wrong number of cells, stops the
   run with no results. Empty rows are skipped.
 - An entry that has lost its Tamil stops the run even if it's over the limit.
-- The key's answers and spellings must be in Tamil script, without punctuation. The answers must
-  also be whole letters, with no numeral or stray sign. A withdrawn clue needs no answer.
-  `withdrawn` is yes or ஆம், or else no, இல்லை or empty.
+- The key's answers and spellings must be in Tamil script, without the punctuation and symbols that
+  are ignored in entries. The answers must also be whole letters, with no numeral or stray sign. A
+  withdrawn clue needs no answer. `withdrawn` is yes or ஆம், or else no, இல்லை or empty.
 - Equal season totals share a rank, and all who share the last rank shown are listed. The standings
   cut a subscriber number short at 40 columns. The list of winners always has all of it.
 - Wrong answers are counted by people, from one contest's counted entries. Someone is fooled if any

@@ -66,6 +66,10 @@ the first such row begins, and what to correct.
 
 - **Letters.** கொ is one letter however it's stored, and கோ is another. Spaces, punctuation and
   invisible characters in an entry's answers are ignored.
+- **Symbols** in an entry's answers are ignored too, and alone they're blank. That's all that Unicode
+  classes as symbols, such as `~`, `|`, ₹ and emoji, except those in its Tamil block, such as ௹. One
+  such as ≠ is ignored whole, however it's stored. The key can't have them. ℹ️ and keycaps such as 1️⃣
+  aren't symbols to Unicode, so they still make an answer wrong.
 - **Marks.** A clue is worth a mark for each letter of its printed answer, and any accepted answer or
   allowed spelling earns them all. Anything else earns a mark for each letter in its right place in
   the one that it fits best, but never full marks. A withdrawn clue earns nothing.
@@ -80,7 +84,8 @@ Proved, for entries and a key that have been read, in any run that doesn't stop 
 - **Encodings.** Texts that Unicode calls equivalent become the same letters.
 - **Vowel signs.** In Tamil text of any length, normalizing never loses, adds, changes or moves a
   sign, a vowel or a consonant, and two words that differ in a vowel sign stay different. This
-  leaves out the consonants ஶ and ஸ, and text that has another script, ASCII digits or symbols in it.
+  covers text with punctuation and symbols in it. It leaves out the consonants ஶ and ஸ, and text that
+  has another script, ASCII digits or a symbol that decomposes into a base and marks, such as ≠.
 - **Letters.** A word is split with nothing lost, and each piece is exactly one letter: a character,
   க்ஷ or ஸ்ரீ, with all the signs that follow it.
 - **Marks.** An answer earns full marks exactly when its letters are an accepted answer's or an
@@ -110,9 +115,12 @@ Only tested:
 - That each of the 247 letters and the Grantha ones is that letter in all its encodings. The tests
   try every letter, and every pair of letters inside a word.
 - That ஸ்ரீ's two encodings match, that ஶ and ஸ otherwise differ, and that vowel signs differ beside
-  another script.
+  another script or a symbol such as ≠.
 - Which characters are ignored, except that none in Unicode's Tamil block is, which is proved.
-- Reading the files, refusing damaged ones, and playing the listed contests in order.
+- That a symbol before or after an answer never changes its marks. The tests try every symbol, whole
+  and decomposed.
+- Reading the files, refusing damaged ones and the slips above, and playing the listed contests in
+  order. The tests try two stray quotes in every column and pair of rows of small files.
 - Telling who sent an entry, which the entry limit and being paid once both depend on. The tests try
   a number with every encoding of every letter, and with each invisible character, punctuation mark
   and symbol, apart from those that stand for a letter, a digit or an accent.

@@ -107,7 +107,9 @@ pub fn name_key(typed: Str) -> Text {
 }
 
 pub fn is_all_tamil(typed: Str) -> Bool {
-  typed.char_list().all(char => unicode.script(char) == :tamil or is_invisible(char))
+  typed.char_list().all(char => {
+    is_invisible(char) or (unicode.script(char) == :tamil and not is_ignored(char))
+  })
 }
 
 // False for a numeral, and for a sign that's doubled or has no consonant, which may not show.
@@ -132,7 +134,7 @@ pub fn is_invisible(char: Char) -> Bool {
     or char is '\u{2800}' | '\u{fffc}' | '\u{1d159}'
 }
 
-fn is_punctuation(char: Char) -> Bool { unicode.category(char).label.starts_with("P") }
+fn is_in_tamil_block(char: Char) -> Bool { char is '\u{b80}'..='\u{bff}' }
 
 // A vowel sign, the pulli, or another script's combining mark.
 fn is_sign(char: Char) -> Bool {
@@ -159,7 +161,52 @@ pub proof fn tamil_signs_are_marks(char: Char) {
 fn is_ignored(char: Char) -> Bool {
   claim if is_tamil(Int(char)) { not result }
 
-  is_invisible(char) or is_punctuation(char)
+  not is_in_tamil_block(char) and (is_invisible(char) or unicode.is_punctuation_or_symbol(char))
+}
+
+// Some symbols decompose into a base and marks, as ≠ does into = and a stroke.
+data SymbolPart { base: Char, mark: Char }
+
+const symbol_parts: List<SymbolPart> = find_symbol_parts()
+
+fn find_symbol_parts() -> List<SymbolPart> {
+  ranges = unicode.category_ranges("S") else panic("S is a category")
+  var parts = List<SymbolPart>()
+  for range in ranges.chunks(2) {
+    for code in range[0]..=range[1] {
+      symbol = Char.of(u32(code)) else panic("a symbol is a character")
+      chars = unicode.nfd("{symbol}").char_list()
+      for mark in chars[1..] { parts.push(SymbolPart { base: chars[0], mark }) }
+    }
+  }
+
+  parts
+}
+
+// Before the answer's first letter there's no `base`, and any symbol's mark will do. Otherwise,
+// typing = before an answer that began with a stroke would make ≠, and change its marks.
+fn is_part_of_symbol(char: Char, base: Char?) -> Bool {
+  claim if is_ignored(char) or is_tamil(Int(char)) { not result }
+
+  not is_in_tamil_block(char)
+    and not is_ignored(char)
+    and symbol_parts.any(part => part.mark == char and (base is none or base == part.base))
+}
+
+// Leaves just the base of each decomposed symbol, which is then ignored like any other.
+fn without_symbol_marks(chars: [Char]) -> List<Char> {
+  claim if every char in chars { is_ignored(char) or is_tamil(Int(char)) } { result == chars }
+
+  if not chars.any(char => is_part_of_symbol(char, none)) { return chars }  // The usual case.
+  var kept = List<Char>(), base: Char? = none
+  for char in chars {
+    if is_part_of_symbol(char, base) { continue }
+    kept.push(char)
+    if is_sign(char) or is_invisible(char) { continue }
+    if base is not none or not is_ignored(char) { base = char }
+  }
+
+  kept
 }
 
 fn without_ignored(chars: [Char]) -> Text {
@@ -178,7 +225,7 @@ fn normalize(typed: Str) -> Text {
   claim if is_tamil_text(typed) { spelling(utf8_chars(result)) == spelling(utf8_chars(typed)) }
 
   whole = unicode.nfd(typed).char_list()
-  kept = without_ignored(whole)
+  kept = without_ignored(without_symbol_marks(whole))
   composed = compose(kept)
   spec united = unite_shri(kept)
   proof forms.form_matches_spec(:nfd, typed)
