@@ -1,9 +1,9 @@
 # Notes
 
 ## Open questions for the owner
-- **Should the few emoji that Unicode doesn't class as symbols be ignored too?** Taken as no. They're
-  ℹ️, which is a letter, and the twelve keycaps, such as 1️⃣ and #️⃣. One of those in an answer loses
-  full marks, as a digit does.
+- **Should the few emoji that Unicode doesn't class as symbols be ignored too?** Taken as no.
+  They're ℹ️, which is a letter, and the twelve keycaps, such as 1️⃣ and #️⃣. One of those in an
+  answer loses full marks, as a digit does.
 
 ## Rules that must always hold
 1. However my keyboard stores a letter, it scores the same.

@@ -48,28 +48,28 @@ the first such row begins, and what to correct.
 - **A clue that's missing from the key.** A heading in entries.csv that has a digit, of any script,
   must be a clue in the key, standing or withdrawn. So `phone` is ignored, but `phone 2` has to be
   renamed. A missing clue with no digit in its label goes unnoticed, and ², ② and ௰ aren't digits.
-- **A space typed for `|`.** An answer or an allowed spelling in the key can't have a space or a line
-  break between its letters, so type an answer of two words joined, as in the grid. Spaces beside `|`
-  are fine, and a withdrawn clue's answers aren't checked. Two answers with nothing between them, or
-  only a character such as a zero-width space, are still read as one.
+- **A space typed for `|`.** An answer or an allowed spelling in the key can't have a space or a
+  line break between its letters, so type an answer of two words joined, as in the grid. Spaces
+  beside `|` are fine, and a withdrawn clue's answers aren't checked. Two answers with nothing
+  between them, or only a character such as a zero-width space, are still read as one.
 - **Two stray quotes,** which make one cell of the rows between them. In all three kinds of file, no
   cell can have both a line break (LF or CR) and as many commas as the file has columns, less one.
   That holds in every column, even an unused one or a withdrawn clue's, so a real address with that
   many commas has to go on one line. Other cells can have line breaks. It relies on the rows being
   whole: quotes around two rows that also lack cells can go unnoticed.
-- **An entry that has lost its Tamil,** as it does in a spreadsheet's plain CSV format. That's one whose
-  answers to the clues that stand are all ASCII, with `??` in any of them. If the reader really typed
-  `??`, empty those cells. Beside an answer that has Tamil or anything else outside ASCII, `??` is just
-  blank. A lone `?`, or Tamil that's garbled in another way, goes unnoticed.
+- **An entry that has lost its Tamil,** as it does in a spreadsheet's plain CSV format. That's one
+  whose answers to the clues that stand are all ASCII, with `??` in any of them. If the reader
+  really typed `??`, empty those cells. Beside an answer that has Tamil or anything else outside
+  ASCII, `??` is just blank. A lone `?`, or Tamil that's garbled in another way, goes unnoticed.
 
 ## How it's judged
 
 - **Letters.** கொ is one letter however it's stored, and கோ is another. Spaces, punctuation and
   invisible characters in an entry's answers are ignored.
-- **Symbols** in an entry's answers are ignored too, and alone they're blank. That's all that Unicode
-  classes as symbols, such as `~`, `|`, ₹ and emoji, except those in its Tamil block, such as ௹. One
-  such as ≠ is ignored whole, however it's stored. The key can't have them. ℹ️ and keycaps such as 1️⃣
-  aren't symbols to Unicode, so they still make an answer wrong.
+- **Symbols** in an entry's answers are ignored too, and alone they're blank. That's all that
+  Unicode classes as symbols, such as `~`, `|`, ₹ and emoji, except those in its Tamil block, such
+  as ௹. One such as ≠ is ignored whole, however it's stored. The key can't have them. ℹ️ and keycaps
+  such as 1️⃣ aren't symbols to Unicode, so they still make an answer wrong.
 - **Marks.** A clue is worth a mark for each letter of its printed answer, and any accepted answer or
   allowed spelling earns them all. Anything else earns a mark for each letter in its right place in
   the one that it fits best, but never full marks. A withdrawn clue earns nothing.
@@ -84,8 +84,9 @@ Proved, for entries and a key that have been read, in any run that doesn't stop 
 - **Encodings.** Texts that Unicode calls equivalent become the same letters.
 - **Vowel signs.** In Tamil text of any length, normalizing never loses, adds, changes or moves a
   sign, a vowel or a consonant, and two words that differ in a vowel sign stay different. This
-  covers text with punctuation and symbols in it. It leaves out the consonants ஶ and ஸ, and text that
-  has another script, ASCII digits or a symbol that decomposes into a base and marks, such as ≠.
+  covers text with punctuation and symbols in it. It leaves out the consonants ஶ and ஸ, and text
+  that has another script, ASCII digits or a symbol that decomposes into a base and marks, such as
+  ≠.
 - **Letters.** A word is split with nothing lost, and each piece is exactly one letter: a character,
   க்ஷ or ஸ்ரீ, with all the signs that follow it.
 - **Marks.** An answer earns full marks exactly when its letters are an accepted answer's or an
@@ -130,4 +131,4 @@ Only tested:
 Checked as it runs: that a contest's shares add up to 100, that the season's funds aren't too large
 to add up, that a clue which stands has an answer, and that an entry has a cell for each clue.
 
-A season of 52 contests, each with 10,000 entries to 15 clues, takes about 4 seconds and 50 MB.
+A season of 52 contests, each with 10,000 entries to 15 clues, takes about 5 seconds and 60 MB.
