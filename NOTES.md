@@ -1,20 +1,23 @@
 # Notes
 
 ## Open questions for the owner
-- **Should the few emoji that Unicode doesn't class as symbols be ignored too?** Taken as no.
-  They're ℹ️, which is a letter, and the twelve keycaps, such as 1️⃣ and #️⃣. One of those in an
-  answer loses full marks, as a digit does.
+None.
 
 ## Rules that must always hold
 1. However my keyboard stores a letter, it scores the same.
 2. A different vowel sign makes a different letter, and a wrong answer never earns full marks.
-3. Nobody has more entries counted than the limit, and nobody loses an entry that's within it.
+3. Nobody has more entries counted than the limit, and nobody loses an entry that's within it,
+   unless the roll sets it aside.
 4. Equal scores receive equal prizes, and nobody who scored less than me is paid more.
 5. The prizes and the carryover add up to the fund, in whole rupees.
 6. A withdrawn clue is withdrawn for everyone: what anyone wrote for it changes nothing. Damage to
    the file still stops the run, even in that clue's column.
 7. If a run gives results, two stray quotes in one column have cost nobody their entry.
 8. Adding a symbol from outside the Tamil block before or after an answer never changes its marks.
+9. With a roll, nobody is paid or scores in a contest unless they were subscribed on its date.
+10. Every entry is either counted, or listed once by `uncounted`, and never both.
+11. Prizes, carryover, standings and wrong answers are just what they'd be if the entries set aside
+    had never been sent.
 
 ## Other rules
 - Letters earn marks by their place, as in the squares of a grid, so a dropped letter also costs the
@@ -27,8 +30,14 @@
   list one as an allowed spelling.
 - க்ஷ with any sign is one letter, even where a reader's space or a non-joiner parts it. So is ஸ்ரீ,
   which is the same letter as ஶ்ரீ.
-- Subscriber numbers are trusted for now, with no list to check them against. A made-up or mistyped
-  one, 1,001 for 1001, or a second row of headings is a new subscriber.
+- Without a roll, subscriber numbers are trusted. A made-up or mistyped one, 1,001 for 1001, or a
+  second row of headings is a new subscriber. With a roll, it's set aside as not on the roll.
+- A number that's nothing but punctuation, symbols or invisible characters is no number. `marks`
+  can't be asked about such entries, so only `uncounted` shows them.
+- With a roll, even the contests after the one that `--contest` names need their dates. The dates
+  needn't be in order or differ, and contests are still played as they're listed.
+- A date has ASCII digits, and nothing but spaces around it. One with an invisible character is
+  refused, even if the cell looks empty.
 - Control and formatting characters count as invisible, and are ignored in answers and in subscriber
   numbers.
 - A stray stroke or accent that could be part of a symbol, as U+0338 is of ≠, is ignored before an
@@ -40,11 +49,12 @@
 - Headings, clue labels, `withdrawn` and `--contest` match whatever their case, encoding or
   invisible characters, but spaces inside them count. A contest's folder has to be named exactly as
   contests.csv stores it.
-- A subscriber's name is the first in their counted entries. The standings use the latest contest
-  that gives one.
-- A mistake in any file, such as an entry with no subscriber or the wrong number of cells, stops the
-  run with no results. Empty rows are skipped.
-- An entry that has lost its Tamil stops the run even if it's over the limit.
+- The roll's last name for a number is used whichever period its row is for, and a row with no name
+  doesn't erase it. If the roll gives none, a subscriber's name is the first in their counted
+  entries, and the standings use the latest contest that gives one.
+- A mistake in any file, such as the wrong number of cells, stops the run with no results. So does
+  an entry with no number, if there's no roll. Empty rows are skipped, and any other row is an entry.
+- An entry that has lost its Tamil stops the run even if it's over the limit or set aside.
 - The key's answers and spellings must be in Tamil script, without the punctuation and symbols that
   are ignored in entries. The answers must also be whole letters, with no numeral or stray sign. A
   withdrawn clue needs no answer. `withdrawn` is yes or ஆம், or else no, இல்லை or empty.
@@ -53,7 +63,7 @@
 - Wrong answers are counted by people, from one contest's counted entries. Someone is fooled if any
   of their entries is wrong, and blank if all of them leave the clue empty. Withdrawn clues are left
   out.
-- The list of winners has no ' before a subscriber number, and no byte-order mark. For a
-  spreadsheet, import it as UTF-8, with that column as text.
+- The lists of winners and uncounted entries have no ' before a subscriber number, and no byte-order
+  mark. For a spreadsheet, import them as UTF-8, with that column as text.
 - A prize that rounds down to nothing isn't in the list of winners.
 - Nothing is saved between runs, so correcting an earlier contest changes what it carries over.
