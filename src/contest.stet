@@ -1,7 +1,8 @@
 // One week's contest, from its entries to what each subscriber has won.
-import ./mailbag { Bundle, Entry, Mailbag, Subscriber }
+import ./mailbag { Bundle, Entry, Mailbag }
 import ./marking { Clue }
 import ./prizes { Rupees, Shares, Tier }
+import ./subscribers { Subscriber }
 
 // `added` is the new money in the fund, without what the last contest carried over.
 pub data Contest { name: Text, added: Rupees, shares: Shares, clues: List<Clue>, mail: Mailbag }

@@ -1,9 +1,10 @@
 // Reads the editor's files. Money depends on them, so a mistake is refused and never skipped.
 import unicode
-import ./mailbag { Entry, EntryLimit, Mailbag, Subscriber }
+import ./mailbag { Entry, EntryLimit, Mailbag }
 import ./marking { Clue, Ruling, Solution }
 import ./prizes { Percent, Rupees, Shares }
 import ./sheet { Row, Sheet }
+import ./subscribers { Subscriber }
 import ./tamil { Word }
 
 // A row of contests.csv.

@@ -1,9 +1,10 @@
 // Shows how one subscriber's entries were marked, for when a reader queries their result.
 import unicode
 import ./folder { BadInput, Results }
-import ./mailbag { Entry, Subscriber }
+import ./mailbag { Entry }
 import ./marking { Clue }
 import ./report
+import ./subscribers { Subscriber }
 
 pub fn for_subscriber(results: Results, typed: Str) -> Text {
   wanted = Subscriber.read(typed)

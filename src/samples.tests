@@ -1,8 +1,9 @@
 // Builds contests and letters for the other tests.
 import unicode
 import ./contest { Contest }
-import ./mailbag { Entry, Mailbag, Subscriber }
+import ./mailbag { Entry, Mailbag }
 import ./marking { Clue, Solution }
+import ./subscribers { Subscriber }
 import ./tamil { Word }
 
 // A contest that adds 1,000 rupees, shares them 60 to 40 and allows two entries each. `key` has a

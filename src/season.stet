@@ -1,7 +1,7 @@
 // Carries the fund from one contest to the next, and ranks the subscribers over all of them.
 import ./contest { Contest, Outcome, Player }
-import ./mailbag { Subscriber }
 import ./prizes { Rupees }
+import ./subscribers { Subscriber }
 
 // `funds` is all the money that the contests so far have added.
 pub type Season {

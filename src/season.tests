@@ -1,3 +1,4 @@
+import ./mailbag
 import ./samples { sample_contest }
 
 test "what one contest doesn't pay joins the next one's fund" {

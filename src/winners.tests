@@ -1,7 +1,8 @@
 import ./contest { Contest }
-import ./mailbag { Entry, Subscriber }
+import ./mailbag { Entry }
 import ./prizes { Rupees }
 import ./samples { sample_contest }
+import ./subscribers { Subscriber }
 import ./tamil { Word }
 
 test "a prize of one rupee is listed, and one that rounds down to nothing isn't" {
