@@ -17,6 +17,13 @@ pub fn Bundle.name(self) -> Str {
   named.name
 }
 
+// Why an entry wasn't counted.
+pub table Reason | label: Str {
+  over_limit     | "over the limit"
+}
+
+pub data Uncounted { sender: Subscriber?, entry: Entry, reason: Reason }
+
 pub type Mailbag { pub readonly limit: EntryLimit, pub readonly bundles: Map<Subscriber, Bundle> }
   // Nobody has more entries counted than the limit, and nobody loses one that's within it.
   claim every _, bundle in @bundles {
@@ -53,4 +60,17 @@ pub fn Mailbag.add(edit self, sender: Subscriber, take entry: Entry) {
   } else {
     @bundles[sender] = Bundle { counted: [entry] }
   }
+}
+
+// In the order of the file.
+pub fn Mailbag.uncounted(self) -> List<Uncounted> {
+  var listed = List<Uncounted>()
+  for sender, bundle in @bundles {
+    for entry in bundle.over_limit {
+      listed.push(Uncounted { sender, entry, reason: :over_limit })
+    }
+  }
+
+  listed.sort_by(one => one.entry.line)
+  listed
 }

@@ -5,6 +5,7 @@ import system
 import ./folder
 import ./mark_sheet
 import ./report
+import ./uncounted
 import ./winners
 
 // Marks a Tamil word puzzle contest, and divides its prizes.
@@ -16,6 +17,7 @@ data Options {
 type Command =
   | report(season: cli.File, Lengths)          // print prizes, standings and wrong answers
   | winners(season: cli.File)                  // print who is paid what, as CSV
+  | uncounted(season: cli.File)                // print the entries that weren't counted, as CSV
   | marks(season: cli.File, subscriber: Text)  // print how a subscriber's entries were marked
 
 data Lengths {
@@ -33,6 +35,7 @@ fn output(options: Options) -> Text {
       report.full_report(results, lengths.leaders, lengths.wrong)
     }
     :winners(season) => winners.as_csv(folder.judge(season.path(), options.contest).outcome())
+    :uncounted(season) => uncounted.as_csv(folder.judge(season.path(), options.contest).week)
     :marks(season, subscriber) => {
       mark_sheet.for_subscriber(folder.judge(season.path(), options.contest), subscriber)
     }

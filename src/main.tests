@@ -239,7 +239,7 @@ fn with_contest(clues: Str, entries: [Str], scene: fn()) {
 }
 
 fn expect_every_command_to_stop(message: Str) {
-  for command in ["report s", "winners s", "marks s S1"] {
+  for command in ["report s", "winners s", "uncounted s", "marks s S1"] {
     expect run_command(command) == refused(message)
   }
 }
@@ -391,5 +391,49 @@ test "symbols alone are blank, and don't make another wrong answer" with scenari
     """
   with_contest(two_clues, entries, () => {
     expect run_command("report s") == CommandResult { stdout: expected }
+  })
+}
+
+const uncounted_headings = "line,subscriber,name,score,reason\n"
+
+test "entries over the limit are listed by the lines where they begin" with scenarios {
+  entries = [
+    "subscriber,1,2",
+    "S1,தமிழ்,மழை",
+    "S2,\"தமிழ்\n\",மலை",
+    "S2,தமில்,",
+    "s-1,தமிழ்,மலை",
+  ]
+  listed = "{uncounted_headings}5,S2,,2,over the limit\n6,S1,,5,over the limit\n"
+  with_contest(two_clues, entries, () => {
+    // There's no roll, so the date is ignored.
+    write_file(
+      "s/contests.csv",
+      "contest,fund,shares,entry_limit,date\nw1,1000,60 40,1,next Friday",
+    )
+    expect run_command("uncounted s") == CommandResult { stdout: listed }
+
+    write_file("s/w1/entries.csv", "subscriber,1,2\nS1,,\n\nS1,\"தமிழ்\n\",\n")
+    expect run_command("uncounted s").stdout == "{uncounted_headings}4,S1,,3,over the limit\n"
+  })
+}
+
+test "the uncounted entries are one contest's, and a withdrawn clue adds nothing to their scores"
+    with scenarios {
+  with_example(() => {
+    expect run_command("uncounted s").stdout == "{uncounted_headings}7,S103,கயல்,8,over the limit\n"
+    expect run_command("uncounted s --contest week-1")
+      == CommandResult { stdout: uncounted_headings }
+  })
+}
+
+test "an uncounted entry's name can't run as a formula, control the terminal or add a row"
+    with scenarios {
+  (typed, printed) = each(
+    ("=A1\u{1b}[2J", "\"3\",\"S1\",\"'=A1\u{fffd}[2J\",\"0\",\"over the limit\""),
+    ("\"x\"\"\n9,y\"", "3,S1,\"x\"\"\u{fffd}9,y\",0,over the limit"),
+  )
+  with_contest(two_clues, ["subscriber,name,1,2", "S1,,,", "S1,{typed},,"], () => {
+    expect run_command("uncounted s").stdout == "{uncounted_headings}{printed}\n"
   })
 }
