@@ -2,6 +2,7 @@
 import io
 import ./contest { Contest, Outcome }
 import ./inputs { Terms }
+import ./roll { Roll }
 import ./season { Season }
 import ./sheet { Problem }
 import ./tamil
@@ -16,7 +17,8 @@ pub fn Results.outcome(self) -> read Outcome { @so_far.outcomes[@so_far.outcomes
 
 // Stops at the contest that's named, or else the last. Later ones needn't have their files yet.
 pub fn judge(folder: Path, wanted: Str?) -> Results {
-  listed = read_file("{folder}/contests.csv", text => inputs.read_contests(text))
+  season_roll = find_roll("{folder}/subscribers.csv")
+  listed = read_file("{folder}/contests.csv", text => inputs.read_contests(text, season_roll))
   key = wanted.map(name => tamil.name_key(name))
   last = listed.find_last_where(terms => key is none or key == tamil.name_key(terms.name))
     else fail BadInput { message: "contests.csv doesn't list {wanted else "any contest"}" }
@@ -25,6 +27,13 @@ pub fn judge(folder: Path, wanted: Str?) -> Results {
   for terms in listed[..last] { _ = play(edit so_far, folder, terms) }
   week = play(edit so_far, folder, listed[last])
   Results { week, so_far }
+}
+
+// A link that leads nowhere is a roll that can't be read. Taking it for none would pay any number.
+fn find_roll(path: Path) -> Frozen<Roll>? {
+  is_there = io.exists(path) catch e { fail BadInput { message: "{e.unquoted()}" } }
+  if not is_there { return none }
+  Frozen.of(read_file(path, text => inputs.read_roll(text)))
 }
 
 fn play(edit so_far: Season, folder: Path, terms: Terms) -> Contest {

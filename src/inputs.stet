@@ -1,21 +1,30 @@
 // Reads the editor's files. Money depends on them, so a mistake is refused and never skipped.
+import time { Date }
 import unicode
 import ./mailbag { Entry, EntryLimit, Mailbag }
 import ./marking { Clue, Ruling, Solution }
 import ./prizes { Percent, Rupees, Shares }
+import ./roll { DatedRoll, Period, Roll }
 import ./sheet { Row, Sheet }
 import ./subscribers { Subscriber }
 import ./tamil { Word }
 
-// A row of contests.csv.
-pub data Terms { name: Text, added: Rupees, shares: Shares, entry_limit: EntryLimit }
+// A row of contests.csv. Its date only matters if the season has a roll.
+pub data Terms {
+  name: Text,
+  added: Rupees,
+  shares: Shares,
+  entry_limit: EntryLimit,
+  roll: DatedRoll? = none,
+}
 
-pub fn read_contests(text: Str) -> List<Terms> {
+pub fn read_contests(text: Str, season_roll: Frozen<Roll>?) -> List<Terms> {
   listed = Sheet.read(text)
   name_at = listed.column("contest")
   fund_at = listed.column("fund")
   shares_at = listed.column("shares")
   limit_at = listed.column("entry_limit")
+  date_at: Size? = if season_roll is none { none } else { listed.column("date") }
 
   var contests = List<Terms>(), names = Set<Text>()
   for row in listed.rows {
@@ -31,7 +40,13 @@ pub fn read_contests(text: Str) -> List<Terms> {
       else fail row.problem("the shares must be percentages that add up to 100, such as 50 30 20")
     entry_limit = read_entry_limit(row.cells[limit_at])
       else fail row.problem("the entry limit must be 1 or more")
-    contests.push(Terms { name, added, shares, entry_limit })
+    var terms = Terms { name, added, shares, entry_limit }
+    if season_roll is some(subscribed) and date_at is some(at) {
+      date = read_date(row, at) else fail row.problem("with a roll, every contest needs a date")
+      terms.roll = DatedRoll { roll: subscribed, date }
+    }
+
+    contests.push(terms)
   }
 
   contests
@@ -44,6 +59,43 @@ fn read_shares(cell: Str) -> Shares? {
   var shares = List<Percent>()
   for word in cell.words() { shares.push(try Percent.of(try word.to_int())) }
   Shares.of(shares)
+}
+
+// Returns none if the cell is empty.
+fn read_date(row: Row, column: Size) -> Date? {
+  typed = row.cells[column]
+  if typed.is_empty() { return none }
+  date =
+    Date.parse(typed) else fail row.problem("\"{typed}\" must be a real day, written as 2027-01-08")
+  date
+}
+
+pub fn read_roll(text: Str) -> Roll {
+  listed = Sheet.read(text)
+  subscriber_at = listed.column("subscriber")
+  from_at = listed.column("from")
+  until_at = listed.column("until")
+  name_at = listed.find_column("name")
+  if listed.rows.is_empty() { fail listed.headings.problem("there are no subscribers") }
+
+  var subscribed = Roll()
+  for row in listed.rows {
+    subscriber =
+      read_subscriber(row, subscriber_at) else fail row.problem("the row has no subscriber")
+    name = read_name(row, name_at)
+    if name.contains("??") {
+      fail row.problem("the name's Tamil has become ??, so this wasn't saved as UTF-8")
+    }
+
+    period = Period { from: read_date(row, from_at), until: read_date(row, until_at) }
+    if period.from is some(from) and period.until is some(until) and until < from {
+      fail row.problem("until is before from")
+    }
+
+    subscribed.add(subscriber, period)
+  }
+
+  subscribed
 }
 
 pub fn read_key(text: Str) -> List<Clue> {
@@ -137,13 +189,9 @@ pub fn read_entries(text: Str, clues: [Clue], limit: EntryLimit) -> Mailbag {
 
   var mail = Mailbag(limit), cache = WordCache {}
   for row in entries.rows {
-    sender = read_sender(row, subscriber_at)
-    name = if name_at is some(at) {
-      unicode.trim_where(row.cells[at], tamil.is_invisible)
-    } else {
-      ""
-    }
-
+    sender =
+      read_subscriber(row, subscriber_at) else fail row.problem("the entry has no subscriber")
+    name = read_name(row, name_at)
     answers = answer_columns.map(at => cache.word(row.cells[at]))
     mail.add(sender, Entry { line: row.line, name, answers })
   }
@@ -177,7 +225,8 @@ fn refuse_lost_tamil(entries: Sheet, clues: [Clue]) {
   }
 }
 
-fn read_sender(row: Row, column: Size) -> Subscriber {
+// Returns none if the row has no number.
+fn read_subscriber(row: Row, column: Size) -> Subscriber? {
   typed = row.cells[column]
 
   // Every number that begins with the same digits would be taken for one subscriber.
@@ -185,5 +234,10 @@ fn read_sender(row: Row, column: Size) -> Subscriber {
     fail row.problem("a spreadsheet has rounded the subscriber number to {typed}")
   }
 
-  Subscriber.read(typed) else fail row.problem("the entry has no subscriber")
+  Subscriber.read(typed)
+}
+
+fn read_name(row: Row, column: Size?) -> Str {
+  at = column else return ""
+  unicode.trim_where(row.cells[at], tamil.is_invisible)
 }

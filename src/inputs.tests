@@ -2,7 +2,10 @@ import unicode
 import ./samples { alphabet, chars_where, invisible_chars, symbols }
 import ./sheet { Problem }
 
-fn contests(rows: Str) -> List<Terms> { read_contests("contest,fund,shares,entry_limit\n{rows}") }
+fn contests(rows: Str) -> List<Terms> {
+  read_contests("contest,fund,shares,entry_limit\n{rows}", none)
+}
+
 fn key(rows: Str) -> List<Clue> { read_key("clue,answers,spellings,withdrawn\n{rows}") }
 fn entries(text: Str) -> Mailbag { read_entries(text, key("1A,கடல்,,\n2D,மலை,,"), 2) }
 
@@ -270,7 +273,76 @@ test "what's written for a withdrawn clue doesn't decide whether the entries are
   expect refusal(() => read_entries("subscriber,1,2\n7,??,{written}", clues, 1)).starts_with("2: ")
 }
 
+fn roll_of(rows: Str) -> Roll { read_roll("subscriber,name,from,until\n{rows}") }
+
+fn dated_contests(rows: Str) -> List<Terms> {
+  read_contests("contest,fund,shares,entry_limit,date\n{rows}", Frozen.of(roll_of("S1,,,")))
+}
+
+test "a roll is read by heading as a spreadsheet saves it, and needs no names" {
+  expect read_roll("\u{feff}Until,Phone 2, FROM ,Subscriber\r\n,,,\r\n 2027-01-08 ,5,,s-௧\r\n")
+    == roll_of("S1,,,2027-01-08")
+}
+
+test "a wrong roll is refused" {
+  for heading in ["subscriber", "from", "until"] {
+    expect refusal(() => read_roll("subscriber,from,until\nS1,,".replace(heading, "x")))
+      == "1: no column is headed \"{heading}\""
+  }
+
+  expect refusal(() => read_roll("")) == "1: no column is headed \"subscriber\""
+  expect refusal(() => roll_of(each("", ",,,"))) == "1: there are no subscribers"
+  for (row, said) in [
+    (",மீனா,,", "the row has no subscriber"),
+    ("-,,,", "the row has no subscriber"),
+    ("9.19877E+11,,,", "a spreadsheet has rounded the subscriber number to 9.19877E+11"),
+    ("S2,அ. ??,,", "the name's Tamil has become ??, so this wasn't saved as UTF-8"),
+    ("S2,,2027-01-01,2026-12-31", "until is before from"),
+    ("S2,,", "a row has a different number of cells than the header"),
+  ] {
+    expect refusal(() => roll_of("S1,மீனா?,2027-01-08,2027-01-08\n{row}")) == "3: {said}"
+  }
+}
+
+test "a date must be a real day, written as 2027-01-08" {
+  typed = each(
+    "2027-02-29",
+    "2100-02-29",
+    "2027-04-31",
+    "2027-13-01",
+    "2027-00-01",
+    "2027-01-00",
+    "2027-1-8",
+    "08-01-2027",
+    "2027/01/08",
+    "20270108",
+    "2027-01-08 00:00",
+    "+027-01-08",
+    "௨௦௨௭-01-08",
+    "\u{0}",
+    "2027-01-08\u{200b}",
+  )
+  said = "2: \"{typed}\" must be a real day, written as 2027-01-08"
+  expect refusal(() => roll_of("S1,,{typed},")) == said
+  expect refusal(() => roll_of("S1,,,{typed}")) == said
+  expect refusal(() => dated_contests("a,1,100,1,{typed}")) == said
+}
+
+test "with a roll, every contest has its own date" {
+  listed = dated_contests("a,1,100,1,2028-02-29\nb,1,100,1,2000-02-29")
+  expect listed.map(terms => terms.roll?.date) == [Date.of(2028, 2, 29), Date.of(2000, 2, 29)]
+  expect refusal(() => dated_contests("a,1,100,1,2027-01-08\nb,1,100,1,"))
+    == "3: with a roll, every contest needs a date"
+}
+
+test "without a roll, dates aren't looked at" {
+  expect read_contests("contest,date,fund,shares,entry_limit,date\na,soon,1,100,1,", none)
+    == contests("a,1,100,1")
+}
+
 test "no text makes a reader panic" (cell: Text) {
+  _ = refusal(() => roll_of("{cell},{cell},{cell},{cell}"))
+  _ = refusal(() => dated_contests("a,1,100,1,{cell}"))
   _ = refusal(() => contests("{cell},{cell},{cell},{cell}"))
   _ = refusal(() => key("1,{cell},{cell},"))
   _ = refusal(() => entries("subscriber,1A,2D\n{cell},{cell},{cell}"))

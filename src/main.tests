@@ -9,6 +9,10 @@ const key_2: Str = embed "../example/week-2/key.csv"
 const entries_2: Str = embed "../example/week-2/entries.csv"
 const example_report: Str = embed "../test/example-report.txt"
 
+fn with_files(files: [(Str, Str)], scene: fn()) {
+  scenarios.run(main, autostart: false, files: files.map(x => (x.0, x.1.bytes)), scene)
+}
+
 fn with_example(scene: fn()) {
   files = [
     ("s/contests.csv", contests),
@@ -17,7 +21,7 @@ fn with_example(scene: fn()) {
     ("s/week-2/key.csv", key_2),
     ("s/week-2/entries.csv", entries_2),
   ]
-  scenarios.run(main, autostart: false, files: files.map(x => (x.0, x.1.bytes)), scene)
+  with_files(files, scene)
 }
 
 fn refused(message: Str) -> CommandResult {
@@ -435,5 +439,105 @@ test "an uncounted entry's name can't run as a formula, control the terminal or 
   )
   with_contest(two_clues, ["subscriber,name,1,2", "S1,,,", "S1,{typed},,"], () => {
     expect run_command("uncounted s").stdout == "{uncounted_headings}{printed}\n"
+  })
+}
+
+const dated_headings = "contest,fund,shares,entry_limit,date"
+const roll_headings = "subscriber,name,from,until"
+
+// One contest, whose readers made up numbers, mistyped them and left them out.
+fn with_made_up_numbers(scene: fn()) {
+  subscribed = """
+    {roll_headings}
+    S1,மீனா,,
+    001001,,2026-04-01,2027-03-31
+    s-2,கயல்,2027-01-09,
+    S1,,2020-01-01,2020-12-31
+
+    """
+  entries = [
+    "subscriber,name,1,2",
+    "S01,Meena,தமிழ்,மலை",
+    "s-1,Meena,தமிழ்,மழை",
+    "S001,Meena,தமிழ்,குன்று",
+    "",
+    "\"1,001\",முருகன்,தமிழ்,மலை",
+    "௧௦௦௧,முருகன்,தமில்,மழை",
+    "subscriber,name,1,2",
+    ",\"Devi, R\",தமிழ்,மாலை",
+    "S2,Kayal,தமிழ்,மலை",
+    "S1,M,தமிழ்,மலை",
+  ]
+  with_contest(two_clues, entries, () => {
+    write_file("s/contests.csv", "{dated_headings}\nw1,1000,60 40,1,2027-01-08\n")
+    write_file("s/subscribers.csv", subscribed)
+    scene()
+  })
+}
+
+// Two contests. S1's subscription has a gap at the second, and S2's is for just that day.
+fn with_lapsed_subscriber(scene: fn()) {
+  subscribed = """
+    {roll_headings}
+    S1,மீனா,2027-01-16,
+    S1,மீனாட்சி,,2027-01-08
+    S2,கயல்,2027-01-15,2027-01-15
+    S3,,,
+    S4,அன்பு,,
+
+    """
+  first = """
+    subscriber,name,1,2
+    S1,Meena,தமிழ்,மலை
+    S2,Kayal,தமிழ்,மலை
+    S3,முருகன்,தமிழ்,மழை
+
+    """
+  second = """
+    subscriber,name,1,2,3
+    S1,Meena,தொசை,பொங்கல்,கடல்
+    S2,Kayal,தோசை,போங்கல்,ஆழி
+    S1,Meena,தோசை,பொங்கல்,கடல்
+    S3,,ஆசை,போங்கல்,கடல்
+    S9,Raja,தொசை,,
+    S3,,தோசை,பொங்கல்,
+
+    """
+  listed = "{dated_headings}\nw1,1001,60 40,1,2027-01-08\nw2,1000,60 40,1,2027-01-15\n"
+  first_key = "clue,answers,spellings,withdrawn\n{two_clues}\n"
+  files: List<(Str, Str)> = [
+    ("s/contests.csv", listed),
+    ("s/subscribers.csv", subscribed),
+    ("s/w1/key.csv", first_key),
+    ("s/w1/entries.csv", first),
+    ("s/w2/key.csv", "clue,answers,spellings,withdrawn\n1,தோசை,,\n2,பொங்கல்,,\n3,கடல்,,yes\n"),
+    ("s/w2/entries.csv", second),
+  ]
+  with_files(files, scene)
+}
+
+test "a mistake in the roll stops the run" with scenarios {
+  with_lapsed_subscriber(() => {
+    write_file("s/subscribers.csv", "{roll_headings}\nS1,மீனா,,2028-02-29\nS2,கயல்,,2027-02-29\n")
+    expect_every_command_to_stop(
+      "s/subscribers.csv:3: \"2027-02-29\" must be a real day, written as 2027-01-08"
+    )
+
+    write_file("s/subscribers.csv", "{roll_headings}\nS1,\"மீனா,,\nS2,கயல்\",,\n")
+    expect_every_command_to_stop("s/subscribers.csv:2: {swallowed}")
+
+    write_file("s/subscribers.csv", [0xff, 0xfe])
+    expect_every_command_to_stop("s/subscribers.csv: it isn't UTF-8 text")
+  })
+}
+
+test "with a roll, a contest with no date stops the run, even if it's a later one" with scenarios {
+  with_made_up_numbers(() => {
+    write_file("s/contests.csv", "contest,fund,shares,entry_limit\nw1,1000,60 40,1\n")
+    expect_every_command_to_stop("s/contests.csv:1: no column is headed \"date\"")
+
+    write_file("s/contests.csv", "{dated_headings}\nw1,1,100,1,2027-01-08\nw2,1,100,1,\n")
+    expect run_command("report s --contest w1")
+      == refused("s/contests.csv:3: with a roll, every contest needs a date")
   })
 }

@@ -12,6 +12,18 @@ test "$code" = 1
 test ! -s out
 grep -q 'no such file or folder' err
 
+# A roll that's there but can't be read mustn't be taken for no roll.
+for make in 'mkdir' 'ln -s nowhere' 'ln -s subscribers.csv' 'ln -s ../elsewhere.csv'; do
+  rm -rf unreadable
+  cp -R "$here/../example" unreadable
+  $make unreadable/subscribers.csv
+  code=0
+  "$PROGRAM" winners unreadable > out 2> err || code=$?
+  test "$code" = 1
+  test ! -s out
+  grep -q 'subscribers.csv' err
+done
+
 # A list of winners that was cut short by a full disk mustn't look finished.
 if test -c /dev/full; then
   code=0
