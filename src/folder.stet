@@ -42,12 +42,13 @@ fn play(edit so_far: Season, folder: Path, terms: Terms) -> Contest {
     result.added == terms.added
       and result.shares == terms.shares
       and result.mail.limit == terms.entry_limit
+      and result.mail.roll == terms.roll
       and so_far.outcomes == old so_far.outcomes + [result.judge(old so_far.carryover)]
   }
 
   clues = read_file("{folder}/{terms.name}/key.csv", text => inputs.read_key(text))
   mail = read_file("{folder}/{terms.name}/entries.csv", text => {
-    inputs.read_entries(text, clues, terms.entry_limit)
+    inputs.read_entries(text, clues, terms.entry_limit, terms.roll)
   })
 
   week = Contest { name: terms.name, added: terms.added, shares: terms.shares, clues, mail }

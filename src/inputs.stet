@@ -177,8 +177,13 @@ fn WordCache.word(edit self, typed: Str) -> Word {
   copy @words.get_or_insert_by(typed, () => Word(typed))
 }
 
-pub fn read_entries(text: Str, clues: [Clue], limit: EntryLimit) -> Mailbag {
-  claim if succeeds { result.limit == limit }
+pub fn read_entries(
+  text: Str,
+  clues: [Clue],
+  limit: EntryLimit,
+  dated: DatedRoll? = none,
+) -> Mailbag {
+  claim if succeeds { result.limit == limit and result.roll == dated }
 
   entries = Sheet.read(text)
   subscriber_at = entries.column("subscriber")
@@ -187,10 +192,10 @@ pub fn read_entries(text: Str, clues: [Clue], limit: EntryLimit) -> Mailbag {
   answer_columns = clues.map(clue => entries.column(clue.label))
   refuse_lost_tamil(entries, clues)
 
-  var mail = Mailbag(limit), cache = WordCache {}
+  var mail = Mailbag(limit, dated), cache = WordCache {}
   for row in entries.rows {
-    sender =
-      read_subscriber(row, subscriber_at) else fail row.problem("the entry has no subscriber")
+    sender = read_subscriber(row, subscriber_at)
+    if sender is none and dated is none { fail row.problem("the entry has no subscriber") }
     name = read_name(row, name_at)
     answers = answer_columns.map(at => cache.word(row.cells[at]))
     mail.add(sender, Entry { line: row.line, name, answers })

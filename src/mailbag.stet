@@ -1,4 +1,5 @@
-// Sorts a contest's entries by who sent them, and applies the entry limit.
+// Sorts a contest's entries by who sent them, checks them against the roll, and applies the limit.
+import ./roll { DatedRoll }
 import ./subscribers { Subscriber }
 import ./tamil { Word }
 
@@ -19,22 +20,39 @@ pub fn Bundle.name(self) -> Str {
 
 // Why an entry wasn't counted.
 pub table Reason | label: Str {
+  no_number      | "no number"
+  not_on_roll    | "not on the roll"
+  not_subscribed | "not subscribed"
   over_limit     | "over the limit"
 }
 
 pub data Uncounted { sender: Subscriber?, entry: Entry, reason: Reason }
 
-pub type Mailbag { pub readonly limit: EntryLimit, pub readonly bundles: Map<Subscriber, Bundle> }
+// An entry that's set aside is in no bundle, and the results come from the bundles alone.
+pub type Mailbag {
+  pub readonly limit: EntryLimit,
+  pub readonly roll: DatedRoll?,
+  pub readonly bundles: Map<Subscriber, Bundle>,
+  pub readonly set_aside: List<Uncounted>,
+}
   // Nobody has more entries counted than the limit, and nobody loses one that's within it.
   claim every _, bundle in @bundles {
     bundle.counted.size <= @limit
       and (bundle.over_limit.is_empty() or bundle.counted.size == @limit)
   }
 
-pub fn Mailbag.new(limit: EntryLimit) -> Mailbag {
+pub fn Mailbag.new(limit: EntryLimit, take roll: DatedRoll? = none) -> Mailbag {
   claim result.limit == limit and result.bundles.is_empty()
 
-  Mailbag { limit, bundles: Map() }
+  Mailbag { limit, roll, bundles: Map(), set_aside: [] }
+}
+
+// Without a roll, any number will do.
+pub fn Mailbag.reason_to_set_aside(self, sender: Subscriber?) -> Reason? {
+  subscriber = sender else return :no_number
+  dated = try @roll
+  if not dated.roll.has(subscriber) { return :not_on_roll }
+  if dated.roll.is_subscribed(subscriber, dated.date) { none } else { :not_subscribed }
 }
 
 pub spec fn Mailbag.sent_by(self, subscriber: Subscriber) -> [Entry] {
@@ -42,29 +60,43 @@ pub spec fn Mailbag.sent_by(self, subscriber: Subscriber) -> [Entry] {
   bundle.counted + bundle.over_limit
 }
 
-pub fn Mailbag.add(edit self, sender: Subscriber, take entry: Entry) {
-  claim @sent_by(sender) == (old self).sent_by(sender) + [old entry]
+pub fn Mailbag.add(edit self, sender: Subscriber?, take entry: Entry) {
   claim @limit == old @limit
-  claim @bundles.keys()
-    == (old @bundles).keys() + if (old @bundles).has(sender) { [] } else { [sender] }
+  claim if (old self).reason_to_set_aside(sender) is some(reason) {
+    identical(@bundles, old @bundles)
+      and @set_aside == old @set_aside + [Uncounted { sender, entry: old entry, reason }]
+  } else {
+    sender is some(subscriber)
+      and @sent_by(subscriber) == (old self).sent_by(subscriber) + [old entry]
+      and @bundles.keys()
+        == (old @bundles).keys() + (if (old @bundles).has(subscriber) { [] } else { [subscriber] })
+      and @set_aside == old @set_aside
+  }
+
   claim every other: Subscriber {
     if other != sender { @bundles.get(other) == (old @bundles).get(other) }
   }
 
-  if edit @bundles.get(sender) is some(bundle) {
+  if @reason_to_set_aside(sender) is some(reason) {
+    @set_aside.push(Uncounted { sender, entry, reason })
+    return
+  }
+
+  subscriber = sender else panic("an entry with no number is set aside")
+  if edit @bundles.get(subscriber) is some(bundle) {
     if bundle.counted.size < @limit {
       bundle.counted.push(entry)
     } else {
       bundle.over_limit.push(entry)
     }
   } else {
-    @bundles[sender] = Bundle { counted: [entry] }
+    @bundles[subscriber] = Bundle { counted: [entry] }
   }
 }
 
 // In the order of the file.
 pub fn Mailbag.uncounted(self) -> List<Uncounted> {
-  var listed = List<Uncounted>()
+  var listed = copy @set_aside
   for sender, bundle in @bundles {
     for entry in bundle.over_limit {
       listed.push(Uncounted { sender, entry, reason: :over_limit })

@@ -541,3 +541,34 @@ test "with a roll, a contest with no date stops the run, even if it's a later on
       == refused("s/contests.csv:3: with a roll, every contest needs a date")
   })
 }
+
+test "with a roll, the entries that it sets aside are listed among those over the limit"
+    with scenarios {
+  expected = """
+    line,subscriber,name,score,reason
+    2,S01,Meena,5,not on the roll
+    4,S001,Meena,5,not on the roll
+    6,1-001,முருகன்,5,not on the roll
+    8,SUBSCRIBER,name,0,not on the roll
+    9,,"Devi, R",4,no number
+    10,S2,Kayal,5,not subscribed
+    11,S1,M,5,over the limit
+
+    """
+  with_made_up_numbers(() => {
+    expect run_command("uncounted s") == CommandResult { stdout: expected }
+  })
+}
+
+test "damage stops the run even in an entry that would be set aside" with scenarios {
+  (row, said) = each(
+    ("9.19877E+11,Raja,தமிழ்,மலை", "a spreadsheet has rounded the subscriber number to 9.19877E+11"),
+    (",Raja,?????,???", lost_tamil),
+    ("S9,Raja,\"மழை,மலை\nS1,Meena,தமிழ்\",மலை", swallowed),
+    ("S2,Raja,தமிழ்", "a row has a different number of cells than the header"),
+  )
+  with_made_up_numbers(() => {
+    write_file("s/w1/entries.csv", "subscriber,name,1,2\nS1,Meena,தமிழ்,மலை\n{row}\n")
+    expect_every_command_to_stop("s/w1/entries.csv:3: {said}")
+  })
+}
