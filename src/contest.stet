@@ -40,7 +40,7 @@ pub fn Contest.judge(self, brought_forward: Rupees) -> Outcome {
   claim result.players.map(player => player.subscriber) == @mail.bundles.keys()
   claim every player in result.players {
     @mail.bundles.get(player.subscriber) is some(bundle)
-      and player.name == bundle.name()
+      and player.name == (@mail.name_on_roll(player.subscriber) else bundle.name())
       and player.score == best_score(@clues, bundle)
       and player.prize == prizes.prize_for(result.tiers, player.score)
   }
@@ -50,7 +50,8 @@ pub fn Contest.judge(self, brought_forward: Rupees) -> Outcome {
 
   fund = @added + brought_forward
   unpaid = @mail.bundles.map((subscriber, bundle) => {
-    Player { subscriber, name: bundle.name(), score: best_score(@clues, bundle), prize: 0 }
+    name = @mail.name_on_roll(subscriber) else bundle.name()
+    Player { subscriber, name, score: best_score(@clues, bundle), prize: 0 }
   })
 
   division = prizes.divide(fund, @shares, unpaid.map(player => player.score))
@@ -66,6 +67,7 @@ pub spec fn Contest.counts_the_same_as(self, other: Contest) -> Bool {
   @added == other.added
     and @shares == other.shares
     and @clues == other.clues
+    and identical(@mail.roll, other.mail.roll)
     and @mail.bundles.keys() == other.mail.bundles.keys()
     and every at, bundle in @mail.bundles.values() {
       other.mail.bundles.values().get(at) is some(theirs) and count_the_same(@clues, bundle, theirs)

@@ -92,7 +92,7 @@ pub fn read_roll(text: Str) -> Roll {
       fail row.problem("until is before from")
     }
 
-    subscribed.add(subscriber, period)
+    subscribed.add(subscriber, name, period)
   }
 
   subscribed

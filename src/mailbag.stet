@@ -55,6 +55,11 @@ pub fn Mailbag.reason_to_set_aside(self, sender: Subscriber?) -> Reason? {
   if dated.roll.is_subscribed(subscriber, dated.date) { none } else { :not_subscribed }
 }
 
+pub fn Mailbag.name_on_roll(self, subscriber: Subscriber) -> Str? {
+  dated = try @roll
+  dated.roll.name(subscriber)
+}
+
 pub spec fn Mailbag.sent_by(self, subscriber: Subscriber) -> [Entry] {
   bundle = @bundles.get(subscriber) else return []
   bundle.counted + bundle.over_limit

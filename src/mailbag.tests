@@ -40,8 +40,8 @@ test "an entry counts exactly when one of its number's periods includes the date
       until: Date.parse(days.get(until) else ""),
     }
 
-    subscribed.add(subscriber("a"), period)
-    subscribed.add(subscriber("b"), Period { from: none, until: none })
+    subscribed.add(subscriber("a"), "", period)
+    subscribed.add(subscriber("b"), "", Period { from: none, until: none })
   }
 
   for today, day in days {

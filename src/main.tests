@@ -572,3 +572,22 @@ test "damage stops the run even in an entry that would be set aside" with scenar
     expect_every_command_to_stop("s/w1/entries.csv:3: {said}")
   })
 }
+
+test "made-up numbers win nothing, and cheques go to the names on the roll" with scenarios {
+  with_made_up_numbers(() => {
+    expect run_command("winners s")
+      == CommandResult { stdout: "subscriber,name,score,prize\nS1,மீனா,4,600\n1001,முருகன்,3,400\n" }
+  })
+}
+
+test "the roll's last name for a number is used, or else the one that was typed" with scenarios {
+  names = List.filled_by(3, _ => each("", "\u{200c}", "மீனா", "கயல்"))
+  expected = names.last_where(name => name is "மீனா" | "கயல்") else "Meena"
+  with_made_up_numbers(() => {
+    // Only the first row's period includes the contest.
+    rows = "S1,{names[0]},,\ns-1,{names[1]},2030-01-01,\nS௧,{names[2]},,2020-01-01"
+    write_file("s/subscribers.csv", "{roll_headings}\n{rows}\nS3,அன்பு,,\n")
+    expect run_command("winners s").stdout.lines()[1..] == ["S1,{expected},4,600"]
+    expect run_command("report s").stdout.contains("S1          {expected}\n")
+  })
+}

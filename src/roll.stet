@@ -9,13 +9,20 @@ fn Period.includes(self, date: Date) -> Bool {
   (@from is not some(from) or from <= date) and (@until is not some(until) or date <= until)
 }
 
-pub type Roll { periods: Map<Subscriber, List<Period>> = Map() }
+pub type Roll {
+  periods: Map<Subscriber, List<Period>> = Map(),
+  names: Map<Subscriber, Text> = Map(),
+}
 
 pub fn Roll.new() -> Roll { Roll {} }
 
-pub fn Roll.add(edit self, subscriber: Subscriber, period: Period) {
+pub fn Roll.add(edit self, subscriber: Subscriber, name: Str, period: Period) {
   @periods.get_or_insert(subscriber, []).push(period)
+  if not name.is_empty() { @names[subscriber] = name }
 }
+
+// The last one that was given for this number.
+pub fn Roll.name(self, subscriber: Subscriber) -> Str? { @names.get(subscriber) }
 
 pub fn Roll.has(self, subscriber: Subscriber) -> Bool { @periods.has(subscriber) }
 
