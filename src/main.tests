@@ -591,3 +591,74 @@ test "the roll's last name for a number is used, or else the one that was typed"
     expect run_command("report s").stdout.contains("S1          {expected}\n")
   })
 }
+
+test "the report counts what was set aside, and a lapsed subscriber keeps their earlier results"
+    with scenarios {
+  expected = """
+    Contest          w2
+    Subscribers      2
+    Entries          2 counted, 1 over the limit of 1 each
+    Set aside        3 (best score 6)
+    Full marks       6
+    Withdrawn clues  3
+
+    PRIZES
+    Tier  Share  Score  Winners  Each  Total
+       1    60%      5        1  ₹600   ₹600
+       2    40%      4        1  ₹400   ₹400
+
+    Brought forward      ₹1
+    Added            ₹1,000
+    Fund             ₹1,001
+    Prizes           ₹1,000
+    Carried over         ₹1
+
+    SEASON STANDINGS after 2 contests
+    Rank  Score  Contests   Won  Subscriber  Name
+       1      8         2  ₹800  S3          முருகன்
+       2      5         1  ₹600  S1          மீனாட்சி
+       2      5         1  ₹600  S2          கயல்
+
+    CLUES THAT FOOLED MOST PEOPLE
+    Clue  Fooled  Blank  Answer: commonest wrong answers
+    2          2      0  பொங்கல்: போங்கல் (2)
+    1          1      0  தோசை: ஆசை (1)
+
+    """
+  with_lapsed_subscriber(() => {
+    expect run_command("report s") == CommandResult { stdout: expected }
+  })
+}
+
+test "the report says none only if nothing was set aside" with scenarios {
+  (row, said) = each(("S1,,தமிழ்,", "none"), (",Devi,,", "1 (best score 0)"))
+  with_made_up_numbers(() => {
+    write_file("s/w1/entries.csv", "subscriber,name,1,2\nS1,,,\n{row}\n")
+    expect run_command("report s").stdout.lines()[3] == "Set aside        {said}"
+  })
+}
+
+test "marks says why each of a number's entries was set aside" with scenarios {
+  lapsed = """
+    Contest     w2
+    Subscriber  S1
+
+    The entry on line 2 is set aside: not subscribed
+
+    The entry on line 4 is set aside: not subscribed
+
+    """
+  with_lapsed_subscriber(() => {
+    expect run_command("marks s s-1") == CommandResult { stdout: lapsed }
+    expect run_command("marks s S9").stdout
+      == "Contest     w2\nSubscriber  S9\n\nThe entry on line 6 is set aside: not on the roll\n"
+    expect run_command("marks s S1 --contest w1").stdout.contains("Prize       ₹600\n")
+    expect run_command("marks s S4") == refused("S4 has no entry in w2")
+  })
+}
+
+test "marks doesn't take the entries with no number for one subscriber's" with scenarios {
+  with_made_up_numbers(() => {
+    expect run_command("marks s /") == refused("/ has no entry in w1")
+  })
+}

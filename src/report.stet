@@ -6,6 +6,7 @@ import ./folder { Results }
 import ./mistakes { WrongAnswer }
 import ./prizes { Rupees }
 import ./season { Season }
+import ./marking
 
 // Readers type their numbers, and every row of the standings is padded to the widest.
 const max_number_width = 40
@@ -44,14 +45,22 @@ fn overview(week: Contest) -> Text {
   }
 
   withdrawn = week.clues.filter(clue => clue.ruling is :withdrawn).map(clue => clue.label)
-  rows: List<List<Text>> = [
+  var rows: List<List<Text>> = [
     ["Contest", week.name],
     ["Subscribers", "{week.mail.bundles.size}"],
     ["Entries", "{counted} counted, {over_limit} over the limit of {week.mail.limit} each"],
-    ["Full marks", "{week.clues.sum(clue => clue.full_marks())}"],
-    ["Withdrawn clues", if withdrawn.is_empty() { "none" } else { withdrawn.join(", ") }],
   ]
+  if week.mail.roll is not none { rows.push(["Set aside", set_aside(week)]) }
+  rows.push(["Full marks", "{week.clues.sum(clue => clue.full_marks())}"])
+  rows.push(["Withdrawn clues", if withdrawn.is_empty() { "none" } else { withdrawn.join(", ") }])
   unicode.format_table(rows, [])
+}
+
+// The best score shows whether a mistyped number may have cost somebody a prize.
+fn set_aside(week: Contest) -> Text {
+  scores = week.mail.set_aside.map(one => marking.score(week.clues, one.entry.answers))
+  best = scores.max() else return "none"
+  "{scores.size} (best score {best})"
 }
 
 fn prize_tiers(week: Contest, outcome: Outcome) -> Text {
