@@ -4,7 +4,7 @@
 The model never normalizes or splits text. It works on tuples of letters, which are only given
 their assorted encodings as the files are written.
 
-Usage: season.py [CONTESTS ENTRIES_PER_CONTEST]
+Usage: season.py [CONTESTS ENTRIES_PER_CONTEST [roll]]
 """
 import csv
 import os
@@ -13,8 +13,11 @@ import subprocess
 import sys
 import time
 from collections import Counter, defaultdict
+from datetime import date, timedelta
+from pathlib import Path
 
 CLUES = 15
+FIRST_DAY = date(2027, 12, 24)
 
 # Each letter's usual encoding, and all that it may be stored as.
 SIGNS = [[sign] for sign in ["", *"\u0bcd\u0bbe\u0bbf\u0bc6\u0bc7"]] + [
@@ -63,7 +66,44 @@ def write_csv(path, rows):
         csv.writer(file).writerows(rows)
 
 
-def write_contest(name, entry_count):
+def day(number):
+    return FIRST_DAY + timedelta(days=number)
+
+
+def write_roll(highest_number, weeks):
+    """Returns the days on which each number is subscribed, and the names that the roll gives."""
+    rows = []
+    for number in range(highest_number + 1):
+        for _ in range(rng.randint(0 if number else 1, 3)):
+            # Each end is a contest's day, or a day either side of it.
+            ends = sorted(7 * rng.randrange(weeks) + rng.randint(-1, 1) for _ in range(2))
+            first, last = (rng.choice([end, end, None]) for end in ends)
+            rows.append((f"S{number}", rng.choice(["", f"name{len(rows)}"]), first, last))
+    rng.shuffle(rows)
+    write_csv("season/subscribers.csv", [["subscriber", "name", "from", "until"]] + [
+        [who.replace("S", rng.choice(["S", "s-"])), name,
+         *("" if end is None else day(end) for end in ends)]
+        for who, name, *ends in rows
+    ])
+
+    days = defaultdict(set)
+    for who, _, first, last in rows:
+        end = 7 * weeks if last is None else last + 1
+        days[who].update(range(0 if first is None else first, end))
+    return dict(days), {who: name for who, name, _, _ in rows if name}
+
+
+def reason_to_set_aside(roll, sender, today):
+    if roll is None:
+        return None
+    if not sender:
+        return "no number"
+    if sender not in roll:
+        return "not on the roll"
+    return None if today in roll[sender] else "not subscribed"
+
+
+def write_contest(name, entry_count, has_roll):
     """Returns the accepted words of each clue that stands, and the entries."""
     key = {clue: [random_word() for _ in range(rng.randint(1, 3))] for clue in range(CLUES)}
     withdrawn = rng.sample(range(CLUES), rng.randint(0, 2))
@@ -76,6 +116,8 @@ def write_contest(name, entry_count):
     entries = []
     for _ in range(entry_count):
         sender, skill = f"S{rng.randint(0, entry_count // 2)}", rng.random()
+        if has_roll and rng.random() < 0.05:
+            sender = ""
         entries.append((sender, [attempt(words, skill) for words in key.values()]))
     write_csv(f"season/{name}/entries.csv", [["subscriber", *key]] + [
         [sender.replace("S", rng.choice(["S", "s-"])), *map(as_sent, answers)]
@@ -89,6 +131,10 @@ def marks(answer, words):
         return len(words[0])
     in_place = max(sum(a == b for a, b in zip(answer, word)) for word in words)
     return min(in_place, len(words[0]) - 1)
+
+
+def score(answers, key):
+    return sum(marks(answers[clue], key[clue]) for clue in key)
 
 
 def prizes(scores, fund, shares):
@@ -127,21 +173,27 @@ def single_spaced(section):
     return [" ".join(line.split()) for line in section.splitlines()]
 
 
-def check_season(entry_counts):
-    listed = [["contest", "fund", "shares", "entry_limit"]]
+def check_season(entry_counts, has_roll):
+    Path("season/subscribers.csv").unlink(missing_ok=True)
+    roll, names = write_roll(max(entry_counts) // 2, len(entry_counts)) if has_roll else (None, {})
+    listed = [["contest", "fund", "shares", "entry_limit", "date"]]
     totals, played, won, carryover = Counter(), Counter(), Counter(), 0
     for week, entry_count in enumerate(entry_counts):
         added, limit = rng.randrange(500_000), rng.randint(1, 3)
         shares = rng.choice([[100], [50, 30, 20], [10, 20, 30, 40]])
-        listed.append([week, added, " ".join(map(str, shares)), limit])
-        key, entries = write_contest(week, entry_count)
+        listed.append([week, added, " ".join(map(str, shares)), limit, day(7 * week)])
+        key, entries = write_contest(week, entry_count, has_roll)
 
-        counted = defaultdict(list)
-        for sender, answers in entries:
-            if len(counted[sender]) < limit:
+        counted, uncounted = defaultdict(list), []
+        for line, (sender, answers) in enumerate(entries, start=2):
+            if reason := reason_to_set_aside(roll, sender, 7 * week):
+                uncounted.append((line, sender, answers, reason))
+            elif len(counted[sender]) < limit:
                 counted[sender].append(answers)
+            else:
+                uncounted.append((line, sender, answers, "over the limit"))
         scores = {
-            sender: max(sum(marks(answers[clue], key[clue]) for clue in key) for answers in sent)
+            sender: max(score(answers, key) for answers in sent)
             for sender, sent in counted.items()
         }
         paid = prizes(scores, carryover + added, shares)
@@ -152,24 +204,43 @@ def check_season(entry_counts):
     write_csv("season/contests.csv", listed)
 
     assert run("winners", "season").splitlines()[1:] == [
-        f"{who},,{scores[who]},{paid[who]}" for who in highest_first(scores) if paid[who]
+        f"{who},{names.get(who, '')},{scores[who]},{paid[who]}"
+        for who in highest_first(scores) if paid[who]
     ]
-    assert f"Score {scores[sender]}" in single_spaced(run("marks", "season", sender))
+    assert run("uncounted", "season").splitlines()[1:] == [
+        f"{line},{who},,{score(answers, key)},{reason}" for line, who, answers, reason in uncounted
+    ]
+
+    if sender in scores:
+        assert f"Score {scores[sender]}" in single_spaced(run("marks", "season", sender))
+    elif sender:
+        assert run("marks", "season", sender).splitlines()[3::2] == [
+            f"The entry on line {line} is set aside: {reason}"
+            for line, who, _, reason in uncounted if who == sender
+        ]
 
     report = run("report", "season", "--leaders", "999999999", "--wrong", "999999999")
-    _, _, account, standings, clues = report.split("\n\n")
+    overview, _, account, standings, clues = report.split("\n\n")
+    aside = [score(answers, key) for *_, answers, reason in uncounted if reason != "over the limit"]
+    best = f"{len(aside)} (best score {max(aside)})" if aside else "none"
+    assert single_spaced(overview)[1:-2] == [
+        f"Subscribers {len(counted)}",
+        f"Entries {len(entries) - len(uncounted)} counted, "
+        f"{len(uncounted) - len(aside)} over the limit of {limit} each",
+    ] + ([f"Set aside {best}"] if has_roll else [])
     assert f"Carried over ₹{carryover}" in single_spaced(account.replace(",", ""))
     rank = {total: 1 + sum(t > total for t in totals.values()) for total in set(totals.values())}
     assert single_spaced(standings.replace(",", ""))[2:] == [
-        f"{rank[totals[who]]} {totals[who]} {played[who]} ₹{won[who]} {who}"
+        f"{rank[totals[who]]} {totals[who]} {played[who]} ₹{won[who]} {who} {names.get(who, '')}".strip()
         for who in highest_first(totals)
     ]
     assert single_spaced(clues)[2:] == clue_lines(key, counted)
 
 
-if len(sys.argv) == 3:
-    check_season([int(sys.argv[2])] * int(sys.argv[1]))
+if len(sys.argv) >= 3:
+    check_season([int(sys.argv[2])] * int(sys.argv[1]), sys.argv[3:] == ["roll"])
 else:
-    for size in range(1, 30):
-        check_season([size, 0, size])
-    check_season([10_000] * 3)
+    for has_roll in [False, True]:
+        for size in range(1, 30):
+            check_season([size, 0, size], has_roll)
+        check_season([10_000] * 3, has_roll)
