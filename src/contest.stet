@@ -45,6 +45,11 @@ pub fn Contest.judge(self, brought_forward: Rupees) -> Outcome {
       and player.prize == prizes.prize_for(result.tiers, player.score)
   }
 
+  // With a roll, nobody scores or is paid unless they were subscribed on the contest's date.
+  claim every player in result.players {
+    if @mail.roll is some(dated) { dated.roll.is_subscribed(player.subscriber, dated.date) }
+  }
+
   claim result.tiers
     == prizes.divide(result.fund, @shares, result.players.map(player => player.score)).tiers
 
@@ -62,7 +67,8 @@ pub fn Contest.judge(self, brought_forward: Rupees) -> Outcome {
   Outcome { fund, tiers: division.tiers, players, carryover: division.carryover }
 }
 
-// The same contest, except for what was written for withdrawn clues or in entries over the limit.
+// The same contest, except for the entries set aside, and what was written for withdrawn clues or
+// in entries over the limit.
 pub spec fn Contest.counts_the_same_as(self, other: Contest) -> Bool {
   @added == other.added
     and @shares == other.shares
@@ -90,18 +96,34 @@ spec fn differ_only_where_withdrawn(clues: [Clue], a: Entry, b: Entry) -> Bool {
 pub fn withdrawn_clues_change_no_counting(
   edit a: Contest,
   edit b: Contest,
-  sender: Subscriber,
+  sender: Subscriber?,
   mine: Entry,
   yours: Entry,
 ) {
   proved require a.counts_the_same_as(b), a.mail.limit == b.mail.limit
   proved require differ_only_where_withdrawn(a.clues, mine, yours)
   claim a.counts_the_same_as(b)
-  claim a.mail.sent_by(sender) == (old a).mail.sent_by(sender) + [mine]
-  claim b.mail.sent_by(sender) == (old b).mail.sent_by(sender) + [yours]
+  claim if sender is some(subscriber) and (old a).mail.reason_to_set_aside(sender) is none {
+    a.mail.sent_by(subscriber) == (old a).mail.sent_by(subscriber) + [mine]
+      and b.mail.sent_by(subscriber) == (old b).mail.sent_by(subscriber) + [yours]
+  }
 
   a.mail.add(sender, mine)
   b.mail.add(sender, yours)
+}
+
+// Nothing calls this either. `b` is never sent the entry that `a` sets aside, and they stay alike.
+// The proofs for withdrawn clues then give them the same prizes, standings and wrong answers.
+pub fn entries_set_aside_change_no_counting(
+  edit a: Contest,
+  b: Contest,
+  sender: Subscriber?,
+  entry: Entry,
+) {
+  proved require a.counts_the_same_as(b), a.mail.reason_to_set_aside(sender) is not none
+  claim a.counts_the_same_as(b)
+
+  a.mail.add(sender, entry)
 }
 
 pub proof fn withdrawn_clues_change_no_prize(a: Contest, b: Contest, brought_forward: Rupees) {

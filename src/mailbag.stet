@@ -41,14 +41,30 @@ pub type Mailbag {
       and (bundle.over_limit.is_empty() or bundle.counted.size == @limit)
   }
 
+  // With a roll, nobody has an entry counted unless they were subscribed on the contest's date.
+  claim every subscriber, _ in @bundles {
+    if @roll is some(dated) { dated.roll.is_subscribed(subscriber, dated.date) }
+  }
+
 pub fn Mailbag.new(limit: EntryLimit, take roll: DatedRoll? = none) -> Mailbag {
-  claim result.limit == limit and result.bundles.is_empty()
+  claim result.limit == limit and result.roll == old roll
+  claim result.bundles.is_empty() and result.set_aside.is_empty()
 
   Mailbag { limit, roll, bundles: Map(), set_aside: [] }
 }
 
 // Without a roll, any number will do.
 pub fn Mailbag.reason_to_set_aside(self, sender: Subscriber?) -> Reason? {
+  claim (result == :no_number) == (sender is none) and result != :over_limit
+  claim if sender is some(subscriber) {
+    if @roll is some(dated) {
+      (result is none) == dated.roll.is_subscribed(subscriber, dated.date)
+        and (result == :not_on_roll) == not dated.roll.has(subscriber)
+    } else {
+      result is none
+    }
+  }
+
   subscriber = sender else return :no_number
   dated = try @roll
   if not dated.roll.has(subscriber) { return :not_on_roll }
@@ -56,6 +72,8 @@ pub fn Mailbag.reason_to_set_aside(self, sender: Subscriber?) -> Reason? {
 }
 
 pub fn Mailbag.name_on_roll(self, subscriber: Subscriber) -> Str? {
+  claim if @roll is some(dated) { result == dated.roll.name(subscriber) } else { result is none }
+
   dated = try @roll
   dated.roll.name(subscriber)
 }
@@ -66,7 +84,7 @@ pub spec fn Mailbag.sent_by(self, subscriber: Subscriber) -> [Entry] {
 }
 
 pub fn Mailbag.add(edit self, sender: Subscriber?, take entry: Entry) {
-  claim @limit == old @limit
+  claim @limit == old @limit and identical(@roll, old @roll)
   claim if (old self).reason_to_set_aside(sender) is some(reason) {
     identical(@bundles, old @bundles)
       and @set_aside == old @set_aside + [Uncounted { sender, entry: old entry, reason }]
