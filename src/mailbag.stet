@@ -83,6 +83,15 @@ pub spec fn Mailbag.sent_by(self, subscriber: Subscriber) -> [Entry] {
   bundle.counted + bundle.over_limit
 }
 
+spec fn Mailbag.times_counted(self, entry: Entry) -> Int {
+  @bundles.values().sum(bundle => bundle.counted.count(other => other == entry))
+}
+
+spec fn Mailbag.times_uncounted(self, entry: Entry) -> Int {
+  @set_aside.count(one => one.entry == entry)
+    + @bundles.values().sum(bundle => bundle.over_limit.count(other => other == entry))
+}
+
 pub fn Mailbag.add(edit self, sender: Subscriber?, take entry: Entry) {
   claim @limit == old @limit and identical(@roll, old @roll)
   claim if (old self).reason_to_set_aside(sender) is some(reason) {
@@ -98,6 +107,15 @@ pub fn Mailbag.add(edit self, sender: Subscriber?, take entry: Entry) {
 
   claim every other: Subscriber {
     if other != sender { @bundles.get(other) == (old @bundles).get(other) }
+  }
+
+  // The entry is either counted or uncounted, and never both. No earlier one changes sides.
+  claim every any_entry: Entry {
+    counted = @times_counted(any_entry) - (old self).times_counted(any_entry)
+    uncounted = @times_uncounted(any_entry) - (old self).times_uncounted(any_entry)
+    counted >= 0
+      and uncounted >= 0
+      and counted + uncounted == if any_entry == old entry { 1 } else { 0 }
   }
 
   if @reason_to_set_aside(sender) is some(reason) {
@@ -119,6 +137,21 @@ pub fn Mailbag.add(edit self, sender: Subscriber?, take entry: Entry) {
 
 // In the order of the file.
 pub fn Mailbag.uncounted(self) -> List<Uncounted> {
+  claim every entry: Entry {
+    result.count(one => one.entry == entry) == @times_uncounted(entry)
+  }
+
+  claim every at in 1..result.size { result[at - 1].entry.line <= result[at].entry.line }
+
+  // Each has its own sender and reason.
+  claim every one in result {
+    @set_aside.has(one)
+      or (one.reason == :over_limit
+        and one.sender is some(sender)
+        and @bundles.get(sender) is some(bundle)
+        and bundle.over_limit.has(one.entry))
+  }
+
   var listed = copy @set_aside
   for sender, bundle in @bundles {
     for entry in bundle.over_limit {

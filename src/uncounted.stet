@@ -27,6 +27,9 @@ pub fn as_csv(week: Contest) -> Text {
 }
 
 fn cells(clues: [Clue], listed: Uncounted) -> List<Text> {
+  claim result.size == headings.size and result[0].to_int() == listed.entry.line
+  claim result[3].to_int() == marking.score(clues, listed.entry.answers)
+
   [
     "{listed.entry.line}",
     printf.replace_control_chars(listed.sender?.number else ""),
