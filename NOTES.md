@@ -53,7 +53,9 @@ None.
   doesn't erase it. If the roll gives none, a subscriber's name is the first in their counted
   entries, and the standings use the latest contest that gives one.
 - A mistake in any file, such as the wrong number of cells, stops the run with no results. So does
-  an entry with no number, if there's no roll. Empty rows are skipped, and any other row is an entry.
+  an entry with no number, if there's no roll. Empty rows are skipped.
+- A row with nothing but an answer to a withdrawn clue isn't empty. It's an entry with no number, so
+  with a roll it's counted in `Set aside` and listed by `uncounted`. It changes no result.
 - An entry that has lost its Tamil stops the run even if it's over the limit or set aside.
 - The key's answers and spellings must be in Tamil script, without the punctuation and symbols that
   are ignored in entries. The answers must also be whole letters, with no numeral or stray sign. A

@@ -8,6 +8,7 @@ the season's leaders and the clues that fooled most people. It only reads files.
     out/puzzle report example                        # prize tiers, standings and wrong answers
     out/puzzle report example --leaders 3 --wrong 5  # down to rank 3, with 5 wrong answers a clue
     out/puzzle winners example --contest week-1      # who is paid what, as CSV
+    out/puzzle uncounted example                     # the entries that weren't counted, as CSV
     out/puzzle marks example S103                    # how one subscriber's entries were marked
 
 Each command is about the season's last contest, unless `--contest` names another. The first one's
@@ -40,6 +41,49 @@ that the editor allows. Put `|` between them.
     subscriber,name,1,2,3,4
     S101,மீனா,பொங்கல்,ஐயா,மழை,கடல்
 
+## The subscriber roll
+
+Without a roll, any number that a reader types is paid. To check them, put **subscribers.csv** in
+the season's folder. Each row is a period of subscription that includes both days, and an empty cell
+leaves that end open. A number may have several rows, in any order, and matches as it does in
+entries. `name` is optional.
+
+    subscriber,name,from,until
+    S101,மீனா,2026-04-01,2027-03-31
+    S102,முருகன்,,2026-12-31
+    S102,,2027-01-15,
+
+contests.csv then needs a `date` for every contest. Dates are real days, written as they are here.
+
+    contest,fund,shares,entry_limit,date
+    week-2,10000,50 30 20,2,2027-01-08
+
+An entry is **set aside** if it has `no number`, if its number is `not on the roll`, or if it's
+`not subscribed` on that contest's date. It takes no part in the limit, prizes, standings, wrong
+answers, or the report's Subscribers and Entries. A lapsed subscriber keeps their earlier results.
+
+- `report` has a line such as `Set aside  3 (best score 5)`, which shows whether a mistyped number
+  may have cost somebody a prize.
+- `uncounted` lists each entry that was set aside or is `over the limit`, with the line where it
+  begins, the name typed in it and what it would have scored. It works without a roll too.
+
+      line,subscriber,name,score,reason
+      3,S102,முருகன்,8,not subscribed
+
+- `marks` says why a number's entries were set aside.
+- The winners and the standings have the last name that the roll gives for the number, if any.
+
+The run stops if the roll can't be read, lacks a column or has no subscribers, or if a row has a bad
+date, `until` before `from`, a missing or rounded number, or `??` in its name. So it does for a
+contest with a bad date or none, and for damage in an entry, even one that would be set aside.
+
+The roll has limits:
+- **Keep a lapsed subscriber's row.** Every run judges the season from its start, so removing the
+  row changes earlier results, and what they carried over. Fill in `until` instead.
+- **A number mistyped as another subscriber's is taken as theirs.** It uses one of their entries,
+  and they get whatever it wins.
+- A file with any other name isn't a roll. If the report has no `Set aside` line, none was read.
+
 ## Slips that stop the run
 
 Every command then exits with 1 and prints no results. The message gives the file, the line where
@@ -52,7 +96,7 @@ the first such row begins, and what to correct.
   line break between its letters, so type an answer of two words joined, as in the grid. Spaces
   beside `|` are fine, and a withdrawn clue's answers aren't checked. Two answers with nothing
   between them, or only a character such as a zero-width space, are still read as one.
-- **Two stray quotes,** which make one cell of the rows between them. In all three kinds of file, no
+- **Two stray quotes,** which make one cell of the rows between them. In every kind of file, no
   cell can have both a line break (LF or CR) and as many commas as the file has columns, less one.
   That holds in every column, even an unused one or a withdrawn clue's, so a real address with that
   many commas has to go on one line. Other cells can have line breaks. It relies on the rows being
@@ -80,7 +124,7 @@ the first such row begins, and what to correct.
 
 ## What's proved, and what's tested
 
-Proved, for entries and a key that have been read, in any run that doesn't stop with a panic:
+Proved, for entries, a key and a roll that have been read, in any run that doesn't stop with a panic:
 - **Encodings.** Texts that Unicode calls equivalent become the same letters.
 - **Vowel signs.** In Tamil text of any length, normalizing never loses, adds, changes or moves a
   sign, a vowel or a consonant, and two words that differ in a vowel sign stay different. This
@@ -91,8 +135,17 @@ Proved, for entries and a key that have been read, in any run that doesn't stop 
   க்ஷ or ஸ்ரீ, with all the signs that follow it.
 - **Marks.** An answer earns full marks exactly when its letters are an accepted answer's or an
   allowed spelling's. Otherwise it earns the marks described above.
+- **The roll.** A number is subscribed on just the days that its rows include, in whatever order
+  they come. An entry is set aside exactly when it has no number or isn't subscribed on the
+  contest's date, and for the right reason. Nobody scores or is paid unless they were subscribed on
+  that date. Their name is the last that the roll gives, if it gives one.
+- **Entries set aside** change no prize, carryover, standing or count of wrong answers, nor which
+  other entries count. Below, "entered" leaves them out.
 - **Entries.** A subscriber's earliest entries count up to the limit, and no others. Everyone who
   entered gets one score, the best of those.
+- **Uncounted entries.** Each entry is either counted or listed once, and never both. The list is in
+  the order of their lines, with each one's score. The proof stops where each row is handed to the
+  CSV writer.
 - **Prizes.** Each tier pays what's described above. Equal scores receive equal prizes, and a lower
   score never receives more. Prizes plus carryover equal the fund in whole rupees, in each contest
   and over the season.
@@ -122,13 +175,16 @@ Only tested:
   and decomposed.
 - Reading the files, refusing damaged ones and the slips above, and playing the listed contests in
   order. The tests try two stray quotes in every column and pair of rows of small files.
-- Telling who sent an entry, which the entry limit and being paid once both depend on. The tests try
-  a number with every encoding of every letter, and with each invisible character, punctuation mark
-  and symbol, apart from those that stand for a letter, a digit or an accent.
+- Finding the roll, reading its rows and dates, and giving each contest the roll and its own date.
+- Telling who sent an entry, which the roll, the entry limit and being paid once all depend on. The
+  tests try a number with every encoding of every letter, and with each invisible character,
+  punctuation mark and symbol, apart from those that stand for a letter, a digit or an accent.
 - All that's printed, including cutting the standings and the wrong answers to the length asked for.
-  test/season.py compares the built program with a separate model, at up to 10,000 entries a contest.
+  test/season.py compares the built program with a separate model, with and without a roll, at up to
+  10,000 entries a contest.
 
 Checked as it runs: that a contest's shares add up to 100, that the season's funds aren't too large
 to add up, that a clue which stands has an answer, and that an entry has a cell for each clue.
 
-A season of 52 contests, each with 10,000 entries to 15 clues, takes about 5 seconds and 60 MB.
+A season of 52 contests, each with 10,000 entries to 15 clues, takes about 5 seconds and 60 MB, or
+80 MB with a roll of 100,000 rows.
