@@ -1,7 +1,10 @@
 # Notes
 
 ## Open questions for the owner
-None.
+**What should be paid when the fund can't cover rounding up?** Six winners of ₹1,000 get ₹166 each.
+With a `round_to` of 10 the nearest sum is ₹170, but that pays out ₹1,020 and breaks rule 5. For now
+they get ₹160, and ₹40 carries over. This will be common in weeks that fill every tier. Always
+paying the nearest sum would need money from outside the fund, or a debt to the next contest.
 
 ## Rules that must always hold
 1. However my keyboard stores a letter, it scores the same.
@@ -9,7 +12,7 @@ None.
 3. Nobody has more entries counted than the limit, and nobody loses an entry that's within it,
    unless the roll sets it aside.
 4. Equal scores receive equal prizes, and nobody who scored less than me is paid more.
-5. The prizes and the carryover add up to the fund, in whole rupees.
+5. The prizes and the carryover add up to the fund, in whole rupees. Neither is ever negative.
 6. A withdrawn clue is withdrawn for everyone: what anyone wrote for it changes nothing. Damage to
    the file still stops the run, even in that clue's column.
 7. If a run gives results, two stray quotes in one column have cost nobody their entry.
@@ -18,6 +21,10 @@ None.
 10. Every entry is either counted, or listed once by `uncounted`, and never both.
 11. Prizes, carryover, standings and wrong answers are just what they'd be if the entries set aside
     had never been sent.
+12. Every prize is a multiple of its contest's `round_to`.
+13. Rounding moves a prize by less than `round_to`.
+14. A season with no `round_to`, or with 1 throughout, has just the results that it would have
+    without rounding.
 
 ## Other rules
 - Letters earn marks by their place, as in the squares of a grid, so a dropped letter also costs the
@@ -25,7 +32,12 @@ None.
 - A subscriber wins at most once in a contest, by their best entry. Sending too many disqualifies
   nobody: the earliest count.
 - A tier that would pay more per person than the one above is held down to it, and the rest carries
-  over.
+  over. That comes before rounding to `round_to`.
+- If the fund can't pay every tier its nearest multiple of `round_to`, all start from the multiple
+  below. Then, best first, each tier that's due to go up does, if what's left covers all its winners
+  and it wouldn't pass the tier above. So a small tier may go up where a larger, better one can't.
+- `round_to` is written as a fund is: in ASCII digits, with no ₹, comma or invisible character, and
+  below 2^63. It may be more than the fund.
 - Look-alikes differ: கெள typed for கௌ, or ா் for ர், has a different vowel sign. The editor can
   list one as an allowed spelling.
 - க்ஷ with any sign is one letter, even where a reader's space or a non-joiner parts it. So is ஸ்ரீ,
