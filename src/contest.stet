@@ -1,11 +1,18 @@
 // One week's contest, from its entries to what each subscriber has won.
 import ./mailbag { Bundle, Entry, Mailbag }
 import ./marking { Clue }
-import ./prizes { Rupees, Shares, Tier }
+import ./prizes { RoundTo, Rupees, Shares, Tier }
 import ./subscribers { Subscriber }
 
 // `added` is the new money in the fund, without what the last contest carried over.
-pub data Contest { name: Text, added: Rupees, shares: Shares, clues: List<Clue>, mail: Mailbag }
+pub data Contest {
+  name: Text,
+  added: Rupees,
+  shares: Shares,
+  round_to: RoundTo = 1,
+  clues: List<Clue>,
+  mail: Mailbag,
+}
 
 pub data Player { subscriber: Subscriber, name: Text, score: Int, prize: Rupees }
 
@@ -51,7 +58,12 @@ pub fn Contest.judge(self, brought_forward: Rupees) -> Outcome {
   }
 
   claim result.tiers
-    == prizes.divide(result.fund, @shares, result.players.map(player => player.score)).tiers
+    == prizes.divide(
+      result.fund,
+      @shares,
+      @round_to,
+      result.players.map(player => player.score),
+    ).tiers
 
   fund = @added + brought_forward
   unpaid = @mail.bundles.map((subscriber, bundle) => {
@@ -59,7 +71,7 @@ pub fn Contest.judge(self, brought_forward: Rupees) -> Outcome {
     Player { subscriber, name, score: best_score(@clues, bundle), prize: 0 }
   })
 
-  division = prizes.divide(fund, @shares, unpaid.map(player => player.score))
+  division = prizes.divide(fund, @shares, @round_to, unpaid.map(player => player.score))
   players = unpaid.map(player => {
     Player { ..player, prize: prizes.prize_for(division.tiers, player.score) }
   })
@@ -72,6 +84,7 @@ pub fn Contest.judge(self, brought_forward: Rupees) -> Outcome {
 pub spec fn Contest.counts_the_same_as(self, other: Contest) -> Bool {
   @added == other.added
     and @shares == other.shares
+    and @round_to == other.round_to
     and @clues == other.clues
     and identical(@mail.roll, other.mail.roll)
     and @mail.bundles.keys() == other.mail.bundles.keys()

@@ -6,6 +6,9 @@ pub type Percent = Int where 1 <= it <= 100
 // The part of the fund for the best score, the second best, and so on.
 pub type Shares = List<Percent> where it.sum() == 100
 
+// Prizes are paid in multiples of this many rupees.
+pub type RoundTo = Int where it >= 1
+
 // All who have one score, and what each of them receives.
 pub data Tier { score: Int, winners: Size, prize: Rupees }
 
@@ -19,6 +22,10 @@ pub fn prize_for(tiers: [Tier], score: Int) -> Rupees {
   }
 
   tiers.first_where(tier => tier.score == score)?.prize else 0
+}
+
+pub fn divide(fund: Rupees, shares: Shares, round_to: RoundTo, scores: [Int]) -> Division {
+  in_whole_rupees(fund, shares, scores).rounded(round_to)
 }
 
 // A score of zero wins nothing.
@@ -59,7 +66,7 @@ spec fn pay_their_shares(tiers: [Tier], fund: Rupees, shares: Shares) -> Bool {
   }
 }
 
-pub fn divide(fund: Rupees, shares: Shares, scores: [Int]) -> Division {
+fn in_whole_rupees(fund: Rupees, shares: Shares, scores: [Int]) -> Division {
   claim are_best_scores(result.tiers, scores) and pay_their_shares(result.tiers, fund, shares)
   claim result.tiers.size == shares.size or every score in scores {
     score <= 0 or any tier in result.tiers { tier.score == score }
@@ -110,4 +117,25 @@ proof fn new_tier_pays_only_its_winners(before: [Tier], after: [Tier], tier: Tie
   if scores.last() is some(last) {
     new_tier_pays_only_its_winners(before, after, tier, scores[..scores.size - 1])
   }
+}
+
+// Rounds each prize to the nearest multiple, unless that would overdraw the fund or pass the tier
+// above. All are rounded down first, so that what one tier gives up can pay for another to go up.
+fn Division.rounded(self, round_to: RoundTo) -> Division {
+  var tiers = List<Tier>()
+  var left: Rupees = @carryover + @tiers.sum(tier => tier.winners * (tier.prize % round_to))
+  for tier in @tiers {
+    odd = tier.prize % round_to
+    var prize = tier.prize - odd
+    is_covered = i128(tier.winners) * round_to <= left
+    has_room = tiers.last() is not some(above) or prize < above.prize
+    if odd >= round_to - odd and is_covered and has_room {
+      prize += round_to
+      left -= tier.winners * round_to
+    }
+
+    tiers.push(Tier { ..tier, prize })
+  }
+
+  Division { tiers, carryover: left }
 }
