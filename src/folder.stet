@@ -41,6 +41,7 @@ fn play(edit so_far: Season, folder: Path, terms: Terms) -> Contest {
   claim if succeeds {
     result.added == terms.added
       and result.shares == terms.shares
+      and result.round_to == terms.round_to
       and result.mail.limit == terms.entry_limit
       and result.mail.roll == terms.roll
       and so_far.outcomes == old so_far.outcomes + [result.judge(old so_far.carryover)]
@@ -51,7 +52,15 @@ fn play(edit so_far: Season, folder: Path, terms: Terms) -> Contest {
     inputs.read_entries(text, clues, terms.entry_limit, terms.roll)
   })
 
-  week = Contest { name: terms.name, added: terms.added, shares: terms.shares, clues, mail }
+  week = Contest {
+    name: terms.name,
+    added: terms.added,
+    shares: terms.shares,
+    round_to: terms.round_to,
+    clues,
+    mail,
+  }
+
   so_far.play(week) catch season.FundsTooLarge(_) {
     fail BadInput { message: "the funds up to {terms.name} are too large to add up" }
   }

@@ -3,7 +3,7 @@ import time { Date }
 import unicode
 import ./mailbag { Entry, EntryLimit, Mailbag }
 import ./marking { Clue, Ruling, Solution }
-import ./prizes { Percent, Rupees, Shares }
+import ./prizes { Percent, RoundTo, Rupees, Shares }
 import ./roll { DatedRoll, Period, Roll }
 import ./sheet { Row, Sheet }
 import ./subscribers { Subscriber }
@@ -14,6 +14,7 @@ pub data Terms {
   name: Text,
   added: Rupees,
   shares: Shares,
+  round_to: RoundTo = 1,
   entry_limit: EntryLimit,
   roll: DatedRoll? = none,
 }
@@ -24,6 +25,7 @@ pub fn read_contests(text: Str, season_roll: Frozen<Roll>?) -> List<Terms> {
   fund_at = listed.column("fund")
   shares_at = listed.column("shares")
   limit_at = listed.column("entry_limit")
+  round_to_at = listed.find_column("round_to")
   date_at: Size? = if season_roll is none { none } else { listed.column("date") }
 
   var contests = List<Terms>(), names = Set<Text>()
@@ -40,7 +42,9 @@ pub fn read_contests(text: Str, season_roll: Frozen<Roll>?) -> List<Terms> {
       else fail row.problem("the shares must be percentages that add up to 100, such as 50 30 20")
     entry_limit = read_entry_limit(row.cells[limit_at])
       else fail row.problem("the entry limit must be 1 or more")
-    var terms = Terms { name, added, shares, entry_limit }
+    round_to = read_round_to(row, round_to_at)
+      else fail row.problem("round_to must be whole rupees, 1 or more, such as 10")
+    var terms = Terms { name, added, shares, round_to, entry_limit }
     if season_roll is some(subscribed) and date_at is some(at) {
       date = read_date(row, at) else fail row.problem("with a roll, every contest needs a date")
       terms.roll = DatedRoll { roll: subscribed, date }
@@ -59,6 +63,11 @@ fn read_shares(cell: Str) -> Shares? {
   var shares = List<Percent>()
   for word in cell.words() { shares.push(try Percent.of(try word.to_int())) }
   Shares.of(shares)
+}
+
+fn read_round_to(row: Row, column: Size?) -> RoundTo? {
+  at = column else return 1
+  if row.cells[at].is_empty() { 1 } else { RoundTo.of(try row.cells[at].to_int()) }
 }
 
 // Returns none if the cell is empty.

@@ -33,6 +33,28 @@ test "wrong terms are refused" {
   expect refusal(() => contests("a,1,100,1\nA,1,100,1")) == "3: A is listed twice"
 }
 
+fn rounded_contests(rows: Str) -> List<Terms> {
+  read_contests("contest, Round_To ,fund,shares,entry_limit\n{rows}", none)
+}
+
+test "each contest has its own round_to, which is 1 if it isn't given" {
+  listed = rounded_contests("a, 10 ,1,100,1\nb,,1,100,1\nc, ,1,100,1\nd,1,1,100,1\ne,7,1,100,1")
+  expect listed.map(terms => terms.round_to) == [10, 1, 1, 1, 7]
+  expect contests("a,1,100,1")[0].round_to == 1
+}
+
+test "a wrong round_to is refused" {
+  typed =
+    each("0", "-10", "2.5", "ten", "₹10", "\"1,000\"", "௧௦", "\u{200c}", "9223372036854775808")
+  expect refusal(() => rounded_contests("a,10,1,100,1\nb,{typed},1,100,1"))
+    == "3: round_to must be whole rupees, 1 or more, such as 10"
+}
+
+test "two round_to columns are refused" {
+  expect refusal(() => read_contests("contest,fund,shares,entry_limit,round_to,ROUND_TO", none))
+    == "1: two columns are headed \"round_to\""
+}
+
 test "a key has answers, spellings and withdrawn clues" {
   words = [Word("ஐயா"), Word("அப்பா"), Word("அய்யா")]
   expect key("1,ஐயா | அப்பா,அய்யா,no\n2,,,Yes") == [
