@@ -4,7 +4,7 @@
 The model never normalizes or splits text. It works on tuples of letters, which are only given
 their assorted encodings as the files are written.
 
-Usage: season.py [CONTESTS ENTRIES_PER_CONTEST [roll]]
+Usage: season.py [CONTESTS ENTRIES_PER_CONTEST [roll] [round]]
 """
 import csv
 import os
@@ -14,6 +14,7 @@ import sys
 import time
 from collections import Counter, defaultdict
 from datetime import date, timedelta
+from itertools import product
 from pathlib import Path
 
 CLUES = 15
@@ -137,11 +138,26 @@ def score(answers, key):
     return sum(marks(answers[clue], key[clue]) for clue in key)
 
 
-def prizes(scores, fund, shares):
+def round_sums(by_score, winners, fund, round_to):
+    """Tries every way to round, and takes the affordable one that's best for the best scores."""
+    choices = [
+        {(2 * prize + round_to) // (2 * round_to) * round_to, prize // round_to * round_to}
+        for prize in by_score.values()
+    ]
+    best = max(
+        sums for sums in product(*choices)
+        if list(sums) == sorted(sums, reverse=True)
+        and sum(winners[score] * prize for score, prize in zip(by_score, sums)) <= fund
+    )
+    return Counter(dict(zip(by_score, best)))
+
+
+def prizes(scores, fund, shares, round_to):
     winners = Counter(score for score in scores.values() if score > 0)
     by_score, prize = Counter(), fund
     for score, share in zip(sorted(winners, reverse=True), shares):
         by_score[score] = prize = min(prize, fund * share // 100 // winners[score])
+    by_score = round_sums(by_score, winners, fund, round_to)
     return {sender: by_score[score] for sender, score in scores.items()}
 
 
@@ -173,15 +189,16 @@ def single_spaced(section):
     return [" ".join(line.split()) for line in section.splitlines()]
 
 
-def check_season(entry_counts, has_roll):
+def check_season(entry_counts, has_roll, is_rounded):
     Path("season/subscribers.csv").unlink(missing_ok=True)
     roll, names = write_roll(max(entry_counts) // 2, len(entry_counts)) if has_roll else (None, {})
-    listed = [["contest", "fund", "shares", "entry_limit", "date"]]
+    listed = [["contest", "fund", "shares", "entry_limit", "date", "round_to"]]
     totals, played, won, carryover = Counter(), Counter(), Counter(), 0
     for week, entry_count in enumerate(entry_counts):
         added, limit = rng.randrange(500_000), rng.randint(1, 3)
         shares = rng.choice([[100], [50, 30, 20], [10, 20, 30, 40]])
-        listed.append([week, added, " ".join(map(str, shares)), limit, day(7 * week)])
+        round_to = rng.choice(["", 1, 2, 5, 10, 100, 5000, 100_000]) if is_rounded else ""
+        listed.append([week, added, " ".join(map(str, shares)), limit, day(7 * week), round_to])
         key, entries = write_contest(week, entry_count, has_roll)
 
         counted, uncounted = defaultdict(list), []
@@ -196,12 +213,12 @@ def check_season(entry_counts, has_roll):
             sender: max(score(answers, key) for answers in sent)
             for sender, sent in counted.items()
         }
-        paid = prizes(scores, carryover + added, shares)
+        paid = prizes(scores, carryover + added, shares, round_to or 1)
         carryover += added - sum(paid.values())
         totals.update(scores)
         played.update(scores.keys())
         won.update(paid)
-    write_csv("season/contests.csv", listed)
+    write_csv("season/contests.csv", listed if is_rounded else [row[:-1] for row in listed])
 
     assert run("winners", "season").splitlines()[1:] == [
         f"{who},{names.get(who, '')},{scores[who]},{paid[who]}"
@@ -238,9 +255,9 @@ def check_season(entry_counts, has_roll):
 
 
 if len(sys.argv) >= 3:
-    check_season([int(sys.argv[2])] * int(sys.argv[1]), sys.argv[3:] == ["roll"])
+    check_season([int(sys.argv[2])] * int(sys.argv[1]), "roll" in sys.argv, "round" in sys.argv)
 else:
-    for has_roll in [False, True]:
+    for has_roll, is_rounded in product([False, True], repeat=2):
         for size in range(1, 30):
-            check_season([size, 0, size], has_roll)
-        check_season([10_000] * 3, has_roll)
+            check_season([size, 0, size], has_roll, is_rounded)
+        check_season([10_000] * 3, has_roll, is_rounded)
