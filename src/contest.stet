@@ -57,6 +57,7 @@ pub fn Contest.judge(self, brought_forward: Rupees) -> Outcome {
     if @mail.roll is some(dated) { dated.roll.is_subscribed(player.subscriber, dated.date) }
   }
 
+  claim every player in result.players { player.prize % @round_to == 0 }
   claim result.tiers
     == prizes.divide(
       result.fund,

@@ -24,10 +24,6 @@ pub fn prize_for(tiers: [Tier], score: Int) -> Rupees {
   tiers.first_where(tier => tier.score == score)?.prize else 0
 }
 
-pub fn divide(fund: Rupees, shares: Shares, round_to: RoundTo, scores: [Int]) -> Division {
-  in_whole_rupees(fund, shares, scores).rounded(round_to)
-}
-
 // A score of zero wins nothing.
 fn awaits_tier(score: Int, lowest: Tier?) -> Bool {
   score > 0 and (lowest is not some(tier) or score < tier.score)
@@ -66,10 +62,138 @@ spec fn pay_their_shares(tiers: [Tier], fund: Rupees, shares: Shares) -> Bool {
   }
 }
 
+spec fn cost(tiers: [Tier]) -> Int { tiers.sum(tier => tier.winners * tier.prize) }
+
+spec fn never_rise(tiers: [Tier]) -> Bool {
+  every low in 0..tiers.size {
+    every high in 0..low { tiers[high].prize >= tiers[low].prize }
+  }
+}
+
 fn in_whole_rupees(fund: Rupees, shares: Shares, scores: [Int]) -> Division {
   claim are_best_scores(result.tiers, scores) and pay_their_shares(result.tiers, fund, shares)
   claim result.tiers.size == shares.size or every score in scores {
     score <= 0 or any tier in result.tiers { tier.score == score }
+  }
+
+  claim cost(result.tiers) + result.carryover == fund and never_rise(result.tiers)
+
+  var tiers = List<Tier>(), left: Int = fund
+  for at, share in shares {
+    invariant tiers.size == at
+    invariant are_best_scores(tiers, scores) and pay_their_shares(tiers, fund, shares)
+    invariant never_rise(tiers)
+
+    // Every rupee has either been awarded or is still left.
+    invariant cost(tiers) + left == fund
+
+    score = scores.filter(other => awaits_tier(other, tiers.last())).max() else break
+    winners = scores.count(other => other == score)
+
+    // A crowded tier may pay little, and a lower score mustn't then pay more.
+    ceiling = tiers.last()?.prize else fund
+    tier = Tier { score, winners, prize: min(equal_part(fund, share, winners), ceiling) }
+    tiers.push(tier)
+    left -= winners * tier.prize
+  }
+
+  Division { tiers, carryover: left }
+}
+
+spec fn below(amount: Rupees, round_to: RoundTo) -> Int {
+  claim result % round_to == 0 and 0 <= result <= amount < result + round_to
+
+  amount - amount % round_to
+}
+
+// Halfway goes up.
+spec fn nearest(amount: Rupees, round_to: RoundTo) -> Int {
+  claim result % round_to == 0 and -round_to < 2 * (result - amount) <= round_to
+
+  down = below(amount, round_to)
+  if 2 * (amount - down) < round_to { down } else { down + round_to }
+}
+
+spec fn cost_at_least(tiers: [Tier], round_to: RoundTo) -> Int {
+  tiers.sum(tier => tier.winners * below(tier.prize, round_to))
+}
+
+spec fn cost_at_nearest(tiers: [Tier], round_to: RoundTo) -> Int {
+  tiers.sum(tier => tier.winners * nearest(tier.prize, round_to))
+}
+
+// A tier gets the nearest multiple if that doesn't pass the tier above, and leaves enough to pay
+// the lower tiers rounded down. Otherwise it gets the multiple below.
+spec fn are_rounded(tiers: [Tier], whole: [Tier], fund: Int, round_to: RoundTo) -> Bool {
+  tiers.size <= whole.size and every at, tier in tiers {
+    wanted = nearest(whole[at].prize, round_to)
+    others = cost(tiers[..at]) + cost_at_least(whole[at + 1..], round_to)
+    fits = others + tier.winners * wanted <= fund and (at == 0 or wanted <= tiers[at - 1].prize)
+    tier.score == whole[at].score
+      and tier.winners == whole[at].winners
+      and tier.prize == if fits { wanted } else { below(whole[at].prize, round_to) }
+  }
+}
+
+// Rounds each prize to the nearest multiple, unless that would overdraw the fund or pass the tier
+// above. All give up their odd rupees first, so that a lower tier's can pay for a higher one to go
+// up.
+fn Division.rounded(self, round_to: RoundTo) -> Division {
+  spec fund = cost(@tiers) + @carryover
+  proved require never_rise(@tiers), fund <= Int.max_value()
+  proved require every tier in @tiers { tier.winners > 0 }
+  claim never panics
+  claim result.tiers.size == @tiers.size and are_rounded(result.tiers, @tiers, fund, round_to)
+  claim cost(result.tiers) + result.carryover == fund and never_rise(result.tiers)
+
+  prove cost_at_least(@tiers, round_to) + @tiers.sum(tier => tier.winners * (tier.prize % round_to))
+    == cost(@tiers)
+  prove cost_at_least(@tiers, round_to) >= 0
+  var tiers = List<Tier>()
+  var left: Rupees = @carryover + @tiers.sum(tier => tier.winners * (tier.prize % round_to))
+  for at, tier in @tiers {
+    invariant tiers.size == at and never_rise(tiers)
+    invariant cost(tiers) + left + cost_at_least(@tiers[at..], round_to) == fund
+    invariant are_rounded(tiers, @tiers, fund, round_to)
+
+    odd = tier.prize % round_to
+    var prize = tier.prize - odd
+    prove cost_at_least(@tiers[at..], round_to)
+      == tier.winners * prize + cost_at_least(@tiers[at + 1..], round_to)
+    prove if at > 0 {
+      prize == tiers[at - 1].prize or prize + round_to <= tiers[at - 1].prize
+    } by {
+      rounding_down_keeps_order(tier.prize, @tiers[at - 1].prize, round_to)
+    }
+
+    is_covered = i128(tier.winners) * round_to <= left
+    has_room = tiers.last() is not some(above) or prize < above.prize
+    if odd >= round_to - odd and is_covered and has_room {
+      prize += round_to
+      left -= tier.winners * round_to
+    }
+
+    tiers.push(Tier { ..tier, prize })
+  }
+
+  Division { tiers, carryover: left }
+}
+
+pub fn divide(fund: Rupees, shares: Shares, round_to: RoundTo, scores: [Int]) -> Division {
+  spec whole_tiers = in_whole_rupees(fund, shares, scores).tiers
+  claim result.tiers.size == whole_tiers.size
+  claim are_rounded(result.tiers, whole_tiers, fund, round_to)
+  claim if round_to == 1 { result == in_whole_rupees(fund, shares, scores) }
+
+  // Every prize is a round sum, and rounding moves nobody's by as much as `round_to`.
+  claim every tier in result.tiers { tier.prize % round_to == 0 }
+  claim every score in scores {
+    -round_to < prize_for(result.tiers, score) - prize_for(whole_tiers, score) < round_to
+  }
+
+  // Every prize is the nearest multiple, whenever the fund can pay for that.
+  claim if cost_at_nearest(whole_tiers, round_to) <= fund {
+    every at, tier in whole_tiers { result.tiers[at].prize == nearest(tier.prize, round_to) }
   }
 
   // No rupee is lost or made up, and nobody is paid less for doing better.
@@ -82,30 +206,12 @@ fn in_whole_rupees(fund: Rupees, shares: Shares, scores: [Int]) -> Division {
     }
   }
 
-  var tiers = List<Tier>(), left: Int = fund
-  for at, share in shares {
-    invariant tiers.size == at
-    invariant are_best_scores(tiers, scores) and pay_their_shares(tiers, fund, shares)
-    invariant every low in 0..at {
-      every high in 0..low { tiers[high].prize >= tiers[low].prize }
-    }
-
-    // Every rupee has either been awarded or is still left.
-    invariant scores.sum(other => prize_for(tiers, other)) + left == fund
-
-    score = scores.filter(other => awaits_tier(other, tiers.last())).max() else break
-    winners = scores.count(other => other == score)
-
-    // A crowded tier may pay little, and a lower score mustn't then pay more.
-    ceiling = tiers.last()?.prize else fund
-    tier = Tier { score, winners, prize: min(equal_part(fund, share, winners), ceiling) }
-    spec before = tiers
-    tiers.push(tier)
-    left -= winners * tier.prize
-    proof new_tier_pays_only_its_winners(before, tiers, tier, scores)
-  }
-
-  Division { tiers, carryover: left }
+  whole = in_whole_rupees(fund, shares, scores)
+  division = whole.rounded(round_to)
+  proof tiers_pay_only_their_winners(division.tiers, scores)
+  prove are_best_scores(division.tiers, scores)
+  proof nearest_is_paid_if_affordable(division.tiers, whole.tiers, fund, round_to, whole.tiers.size)
+  division
 }
 
 proof fn new_tier_pays_only_its_winners(before: [Tier], after: [Tier], tier: Tier, scores: [Int]) {
@@ -119,23 +225,49 @@ proof fn new_tier_pays_only_its_winners(before: [Tier], after: [Tier], tier: Tie
   }
 }
 
-// Rounds each prize to the nearest multiple, unless that would overdraw the fund or pass the tier
-// above. All are rounded down first, so that what one tier gives up can pay for another to go up.
-fn Division.rounded(self, round_to: RoundTo) -> Division {
-  var tiers = List<Tier>()
-  var left: Rupees = @carryover + @tiers.sum(tier => tier.winners * (tier.prize % round_to))
-  for tier in @tiers {
-    odd = tier.prize % round_to
-    var prize = tier.prize - odd
-    is_covered = i128(tier.winners) * round_to <= left
-    has_room = tiers.last() is not some(above) or prize < above.prize
-    if odd >= round_to - odd and is_covered and has_room {
-      prize += round_to
-      left -= tier.winners * round_to
-    }
-
-    tiers.push(Tier { ..tier, prize })
+proof fn tiers_pay_only_their_winners(tiers: [Tier], scores: [Int]) {
+  require every tier in tiers { tier.winners == scores.count(score => score == tier.score) }
+  require every low in 0..tiers.size {
+    every high in 0..low { tiers[high].score > tiers[low].score }
   }
 
-  Division { tiers, carryover: left }
+  claim scores.sum(score => prize_for(tiers, score)) == cost(tiers)
+
+  if tiers.last() is some(last) {
+    before = tiers[..tiers.size - 1]
+    tiers_pay_only_their_winners(before, scores)
+    new_tier_pays_only_its_winners(before, tiers, last, scores)
+  }
+}
+
+proof fn rounding_down_keeps_order(low: Rupees, high: Rupees, round_to: RoundTo) {
+  require low <= high
+  claim below(low, round_to) == below(high, round_to)
+    or below(low, round_to) + round_to <= below(high, round_to)
+}
+
+proof fn nearest_is_paid_if_affordable(
+  tiers: [Tier],
+  whole: [Tier],
+  fund: Int,
+  round_to: RoundTo,
+  count: Int,
+) {
+  require 0 <= count <= tiers.size, never_rise(whole), are_rounded(tiers, whole, fund, round_to)
+  claim if cost_at_nearest(whole, round_to) <= fund {
+    cost(tiers[..count]) == cost_at_nearest(whole[..count], round_to)
+      and every at in 0..count { tiers[at].prize == nearest(whole[at].prize, round_to) }
+  }
+
+  if count > 0 {
+    last = count - 1
+    nearest_is_paid_if_affordable(tiers, whole, fund, round_to, last)
+    if last > 0 {
+      rounding_down_keeps_order(whole[last].prize, whole[last - 1].prize, round_to)
+    }
+
+    prove cost_at_least(whole[count..], round_to) <= cost_at_nearest(whole[count..], round_to)
+    prove cost_at_nearest(whole, round_to)
+      == cost_at_nearest(whole[..count], round_to) + cost_at_nearest(whole[count..], round_to)
+  }
 }
