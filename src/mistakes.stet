@@ -117,6 +117,8 @@ fn tally(label: Str, solution: Solution, given: [List<Word>]) -> ClueMistakes {
 
     // Both counts are of people, and not of entries.
     invariant fooled == given[..at].count(mine => mine.any(answer => is_wrong(answer, solution)))
+
+    // Someone is blank only if all their entries are.
     invariant blank == given[..at].count(mine => mine.all(answer => answer.letters.size == 0))
 
     wrong = wrong_among(answers, solution)

@@ -70,6 +70,7 @@ spec fn never_rise(tiers: [Tier]) -> Bool {
   }
 }
 
+// The prizes before they're rounded to a contest's `round_to`.
 fn in_whole_rupees(fund: Rupees, shares: Shares, scores: [Int]) -> Division {
   claim are_best_scores(result.tiers, scores) and pay_their_shares(result.tiers, fund, shares)
   claim result.tiers.size == shares.size or every score in scores {
@@ -136,8 +137,7 @@ spec fn are_rounded(tiers: [Tier], whole: [Tier], fund: Int, round_to: RoundTo) 
 }
 
 // Rounds each prize to the nearest multiple, unless that would overdraw the fund or pass the tier
-// above. All give up their odd rupees first, so that a lower tier's can pay for a higher one to go
-// up.
+// above. All the odd rupees are pooled first, so a lower tier's can pay for a higher one to go up.
 fn Division.rounded(self, round_to: RoundTo) -> Division {
   spec fund = cost(@tiers) + @carryover
   proved require never_rise(@tiers), fund <= Int.max_value()
@@ -267,7 +267,5 @@ proof fn nearest_is_paid_if_affordable(
     }
 
     prove cost_at_least(whole[count..], round_to) <= cost_at_nearest(whole[count..], round_to)
-    prove cost_at_nearest(whole, round_to)
-      == cost_at_nearest(whole[..count], round_to) + cost_at_nearest(whole[count..], round_to)
   }
 }
