@@ -21,10 +21,11 @@ A season is a folder of CSV files in UTF-8, like [example/](example). Columns ar
 headings, and others are ignored, unless they look like [a slip](#slips-that-stop-the-run).
 
 **contests.csv** lists the contests in order. `fund` is the week's new money in rupees, and `shares`
-are the percentages for the best score, the second best and so on, which add up to 100.
+are the percentages for the best score, the second best and so on, which add up to 100. `round_to`
+is optional, and pays that contest's prizes in [round sums](#round-sums).
 
-    contest,fund,shares,entry_limit
-    week-2,10000,50 30 20,2
+    contest,fund,shares,entry_limit,round_to
+    week-2,10000,50 30 20,2,10
 
 **week-2/key.csv** has each clue's accepted answers, the printed one first, and the other spellings
 that the editor allows. Put `|` between them.
@@ -40,6 +41,20 @@ that the editor allows. Put `|` between them.
 
     subscriber,name,1,2,3,4
     S101,மீனா,பொங்கல்,ஐயா,மழை,கடல்
+
+## Round sums
+
+`round_to` is a whole number of rupees, 1 or more. With no such column, or an empty cell, it's 1.
+Anything else stops the run, even in a contest after the one that `--contest` names.
+
+Each prize is worked out in whole rupees, and then rounded to the nearest multiple. Halfway goes up,
+so with 10, ₹42 becomes ₹40 and ₹75 becomes ₹80. That's the prize in every output, and in working
+out the carryover. A tier that rounds to nothing shows ₹0 in the report, and isn't in `winners`.
+
+**Rounding never pays out more than the fund.** Six winners of ₹1,000 get ₹160 each, since ₹170
+would cost ₹1,020. When the fund can't pay all the nearest sums, every tier starts from the multiple
+below. Then, best first, each tier that's due to go up does, if what's left covers all its winners
+and it wouldn't pass the tier above. The rest carries over.
 
 ## The subscriber roll
 
@@ -119,7 +134,8 @@ the first such row begins, and what to correct.
   the one that it fits best, but never full marks. A withdrawn clue earns nothing.
 - **Entries.** A subscriber's earliest entries count, up to the limit, and the best is their score.
 - **Prizes.** Subscribers with the same score split its share equally, rounded down to a rupee, but
-  never get more each than the tier above. Zero wins nothing. The rest joins the next contest's fund.
+  never get more each than the tier above. That's then paid as a [round sum](#round-sums). Zero wins
+  nothing. The rest joins the next contest's fund.
 - **Standings** add up each subscriber's scores over the season.
 
 ## What's proved, and what's tested
@@ -148,9 +164,12 @@ Proved, for entries, a key and a roll that have been read, in any run that doesn
   CSV writer.
 - **Prizes.** Each tier pays what's described above. Equal scores receive equal prizes, and a lower
   score never receives more. Prizes plus carryover equal the fund in whole rupees, in each contest
-  and over the season.
-- **The season.** Each contest is judged with its own fund, shares and entry limit, and the last
-  one's carryover. It changes no earlier result.
+  and over the season, and the carryover is never negative.
+- **Round sums.** Every prize is a multiple of its contest's `round_to`, and rounding moves it by
+  less than that. All are the nearest multiple whenever the fund can pay for that, and otherwise are
+  as described above. A `round_to` of 1 changes no prize or carryover.
+- **The season.** Each contest is judged with its own fund, shares, `round_to` and entry limit, and
+  the last one's carryover. It changes no earlier result.
 - **Winners.** The list has everyone who won a rupee or more, once each and best first, and nobody
   else. Its prizes and the carryover add up to the fund. The proof stops where each row is handed to
   the CSV writer.
@@ -175,13 +194,14 @@ Only tested:
   and decomposed.
 - Reading the files, refusing damaged ones and the slips above, and playing the listed contests in
   order. The tests try two stray quotes in every column and pair of rows of small files.
+- Reading `round_to`, and taking a missing column or an empty cell for 1.
 - Finding the roll, reading its rows and dates, and giving each contest the roll and its own date.
 - Telling who sent an entry, which the roll, the entry limit and being paid once all depend on. The
   tests try a number with every encoding of every letter, and with each invisible character,
   punctuation mark and symbol, apart from those that stand for a letter, a digit or an accent.
 - All that's printed, including cutting the standings and the wrong answers to the length asked for.
-  test/season.py compares the built program with a separate model, with and without a roll, at up to
-  10,000 entries a contest.
+  test/season.py compares the built program with a separate model, with and without a roll and round
+  sums, at up to 10,000 entries a contest.
 
 Checked as it runs: that a contest's shares add up to 100, that the season's funds aren't too large
 to add up, that a clue which stands has an answer, and that an entry has a cell for each clue.
