@@ -140,13 +140,16 @@ the first such row begins, and what to correct.
 
 ## What's proved, and what's tested
 
-Proved, for entries, a key and a roll that have been read, in any run that doesn't stop with a panic:
-- **Encodings.** Texts that Unicode calls equivalent become the same letters.
-- **Vowel signs.** In Tamil text of any length, normalizing never loses, adds, changes or moves a
-  sign, a vowel or a consonant, and two words that differ in a vowel sign stay different. This
-  covers text with punctuation and symbols in it. It leaves out the consonants ஶ and ஸ, and text
-  that has another script, ASCII digits or a symbol that decomposes into a base and marks, such as
-  ≠.
+The proofs cover the judging, in any run that gives results. Reading the files and printing the
+results are only tested.
+
+Proved:
+- **Encodings.** Answers that Unicode counts as the same text, stored in different ways, become the
+  same letters.
+- **Vowel signs.** Two Tamil answers that differ in a vowel sign stay different. Tidying an answer
+  for marking never loses, adds, changes or moves a sign, a vowel or a consonant. The proof leaves
+  out the consonants ஶ and ஸ, and answers that have another script, the digits 0 to 9, or a symbol
+  that can be stored in parts, such as ≠.
 - **Letters.** A word is split with nothing lost, and each piece is exactly one letter: a character,
   க்ஷ or ஸ்ரீ, with all the signs that follow it.
 - **Marks.** An answer earns full marks exactly when its letters are an accepted answer's or an
@@ -154,25 +157,24 @@ Proved, for entries, a key and a roll that have been read, in any run that doesn
 - **The roll.** A number is subscribed on just the days that its rows include, in whatever order
   they come. An entry is set aside exactly when it has no number or isn't subscribed on the
   contest's date, and for the right reason. Nobody scores or is paid unless they were subscribed on
-  that date. Their name is the last that the roll gives, if it gives one.
+  that date. Their name in the standings is the last that the roll gives, if it gives one.
 - **Entries set aside** change no prize, carryover, standing or count of wrong answers, nor which
   other entries count. Below, "entered" leaves them out.
 - **Entries.** A subscriber's earliest entries count up to the limit, and no others. Everyone who
   entered gets one score, the best of those.
 - **Uncounted entries.** Each entry is either counted or listed once, and never both. The list is in
-  the order of their lines, with each one's score. The proof stops where each row is handed to the
-  CSV writer.
+  the order of their lines, with each one's score.
 - **Prizes.** Each tier pays what's described above. Equal scores receive equal prizes, and a lower
   score never receives more. Prizes plus carryover equal the fund in whole rupees, in each contest
   and over the season, and the carryover is never negative.
-- **Round sums.** Every prize is a multiple of its contest's `round_to`, and rounding moves it by
-  less than that. All are the nearest multiple whenever the fund can pay for that, and otherwise are
-  as described above. A `round_to` of 1 changes no prize or carryover.
+- **Round sums.** Every prize is a multiple of its contest's `round_to`. It's the nearest one if the
+  fund can pay every tier its nearest, and otherwise is [as described above](#round-sums). A
+  contest's rounding moves each of its own prizes by less than `round_to`, though the change in its
+  carryover can move later prizes by more. A `round_to` of 1 changes no prize or carryover.
 - **The season.** Each contest is judged with its own fund, shares, `round_to` and entry limit, and
   the last one's carryover. It changes no earlier result.
 - **Winners.** The list has everyone who won a rupee or more, once each and best first, and nobody
-  else. Its prizes and the carryover add up to the fund. The proof stops where each row is handed to
-  the CSV writer.
+  else. Its prizes and the carryover add up to the fund.
 - **Standings.** Everyone who entered is there once, best first, with their own contests, score and
   winnings. A rank is one more than the number who scored more. The winnings and the carryover add
   up to the season's funds.
@@ -189,16 +191,19 @@ Only tested:
   try every letter, and every pair of letters inside a word.
 - That ஸ்ரீ's two encodings match, that ஶ and ஸ otherwise differ, and that vowel signs differ beside
   another script or a symbol such as ≠.
-- Which characters are ignored, except that none in Unicode's Tamil block is, which is proved.
+- Which characters are ignored in an answer. It's proved that none in Unicode's Tamil block is.
 - That a symbol before or after an answer never changes its marks. The tests try every symbol, whole
   and decomposed.
-- Reading the files, refusing damaged ones and the slips above, and playing the listed contests in
-  order. The tests try two stray quotes in every column and pair of rows of small files.
+- Reading the files, and refusing damaged ones and the slips above. The tests try two stray quotes
+  in every column and pair of rows of small files.
+- Playing the listed contests in order, and showing the results of the one that was asked for.
 - Reading `round_to`, and taking a missing column or an empty cell for 1.
 - Finding the roll, reading its rows and dates, and giving each contest the roll and its own date.
 - Telling who sent an entry, which the roll, the entry limit and being paid once all depend on. The
   tests try a number with every encoding of every letter, and with each invisible character,
   punctuation mark and symbol, apart from those that stand for a letter, a digit or an accent.
+- Filling in the names in `winners`, and the numbers, names and reasons in `uncounted`, and writing
+  both lists as CSV.
 - All that's printed, including cutting the standings and the wrong answers to the length asked for.
   test/season.py compares the built program with a separate model, with and without a roll and round
   sums, at up to 10,000 entries a contest.
