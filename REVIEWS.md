@@ -81,3 +81,83 @@ tried, and exits 0.
 - **The look-alike கெளரவம்** earns 0 of 4 for கௌரவம், unless the editor lists it.
 - **A few emoji cost a right answer a mark:** ℹ️, keycaps, and any character too new for the
   program's Unicode tables.
+
+## 2027-01-08, a second review, at da571a6
+The code hasn't changed since the review above, so its bugs are still open. This one found nothing
+that an ordinary week would meet. Bugs 4 and 5 are further cases of bugs 1 and 3.
+
+### Tried
+- Every line of `report`, `marks` and `uncounted` against a new model, in 500 random seasons, with
+  `--contest`, `--leaders` and `--wrong`. The files had shuffled columns, CRLF, empty rows and cells
+  of several lines, and the answers had conjuncts and joined emoji. All agreed, line numbers too.
+- 60,000 files with two stray quotes among properly quoted cells (bug 6), and 20,000 seasons with
+  random damage. Nothing panicked.
+- Wrong command lines, odd names for seasons and contests, and escapes and formulas in names.
+- Links. One to a season's folder works. One that leads out of it is refused, as is a key.csv that
+  links to ../key.csv, with a message that's meant for a programmer.
+- A million empty rows, 5,000 contests, 50,000 entries with nearly every answer different (4 s), and
+  200,000 marks out of order. None was slow. But 5,000 entries that a spreadsheet has padded to
+  16,384 columns take 2 GB.
+
+### Bugs
+The fund, shares, limit, clues and headings are as above, unless it says otherwise.
+
+**4. Zero bytes in key.csv bring a withdrawn clue back, and in contests.csv they lose a contest.**
+End key.csv with `2,மலை|குன்று,,yes` and LF, and overwrite its last four bytes with zero bytes.
+
+    S1,a,தமிழ்,மழை
+    S2,b,தமிழ,மலை
+
+- Right: exit 1 with the file and line, as happens if the zeros begin one byte later. The file is
+  damaged, and a withdrawn clue is withdrawn for everyone. Undamaged, S1 wins ₹600 and S2 ₹400.
+- Seen: exit 0. Clue 2 is marked, and each gets ₹300. No row is lost, unlike in bug 1.
+- Let contests.csv list two contests, and end in a column that isn't used, such as `date` with no
+  roll. Zero it from inside the first contest's date to its end. `winners` exits 0 and prints the
+  first contest's list as the latest, so those readers would be paid again.
+
+**5. A rounded number isn't refused if it has an invisible character.** Put a direction mark
+(U+200E) after each number, as pasting might. A zero-width space before it does the same.
+
+    9.19877E+11,a,தமிழ்,மழை
+    9.19877E+11,b,தமிழ்,மலை
+
+- Right: exit 1, as without the mark. NOTES.md says that invisible characters are ignored in
+  subscriber numbers, and that a rounded number stops the run.
+- Seen: exit 0, with both taken for subscriber 9-19877E11. a is paid ₹600, and b's perfect entry is
+  over the limit. The roll takes such a number too, and `'9.19877E+11` also passes in entries.
+
+**6. Two stray quotes in one column can cost an entry, even where every row is whole.** This is very
+unlikely. Every case that was looked at had a cell that's just a comma and one that's just line
+breaks. Here S1's note is a comma and S2's second answer is a line break. The stray quotes are the
+one before மழை, and the second on the last line.
+
+    subscriber,1,2,note
+    S1,தமிழ்,"மழை,","
+    S2,தமிழ்,"
+    "",
+
+- Right: exit 1, by rule 7 in NOTES.md. README.md only excepts rows that lack cells. Without the two
+  quotes, S1 wins ₹600 and S2 ₹400.
+- Seen: exit 0, and only S1 is paid. S2 is gone, and `uncounted` lists nothing.
+
+### For the owner to decide
+These are beside the list above. Each was tried, and exits 0.
+- **Renewing a subscriber by typing over `from` pays a prize twice.** S1 alone enters week 1, and is
+  paid ₹600. If S1's `from` then moves past that week, week 2 shares out ₹2,000 and not ₹1,400.
+  Starting a roll in mid-season without a past winner does the same. README.md warns only of
+  removing a row.
+- **A week that isn't yet in contests.csv is ignored,** though its folder is there. `winners` then
+  prints last week's list again, and the list doesn't say which contest it's for.
+- **A second batch with its columns in another order is marked against the wrong clues.** Under a
+  pasted `subscriber,name,2,1`, a perfect entry scores 0. With a roll, the only sign is that the row
+  of headings is set aside.
+- **A roll named `Subscribers.csv` isn't read** where file names have case, so any number is paid.
+- **`042` and `42` on the roll are one subscriber,** and the first one's prize has the second one's
+  name. An entry from `101²` is 1012's, and puts 1012's own over the limit.
+- **The winners' list has numbers that a spreadsheet would change,** such as 919876543210, and 12-3
+  for 12/3. Only NOTES.md says to import that column as text.
+- **An answer in an old font's encoding scores 0,** as Bamini's `jkpo;` does for தமிழ். So does a
+  spreadsheet's `#NAME?`.
+- **Slips that may not show cost a mark:** a doubled pulli, ஂ for the pulli, and after an answer the
+  apostrophe ʼ (U+02BC) or a Wingdings smiley (U+F04A).
+- **A name on two lines in the roll** is `மீனா�சுந்தரம்` in the list that cheques are written from.
