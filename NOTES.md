@@ -1,11 +1,5 @@
 # Notes
 
-## Open questions for the owner
-**What should be paid when the fund can't cover rounding up?** Six winners of ₹1,000 get ₹166 each.
-With a `round_to` of 10 the nearest sum is ₹170, but that pays out ₹1,020 and breaks rule 5. For now
-they get ₹160, and ₹40 carries over. This will be common in weeks that fill every tier. Always
-paying the nearest sum would need money from outside the fund, or a debt to the next contest.
-
 ## Rules that must always hold
 1. However my keyboard stores a letter, it scores the same.
 2. A different vowel sign makes a different letter, and a wrong answer never earns full marks.
@@ -15,7 +9,8 @@ paying the nearest sum would need money from outside the fund, or a debt to the 
 5. The prizes and the carryover add up to the fund, in whole rupees. Neither is ever negative.
 6. A withdrawn clue is withdrawn for everyone: what anyone wrote for it changes nothing. Damage to
    the file still stops the run, even in that clue's column.
-7. If a run gives results, two stray quotes in one column have cost nobody their entry.
+7. If a run gives results, two stray quotes in one column have cost nobody their entry, unless
+   the rows also lack cells, or the stray quotes pair with other cells' own quotes.
 8. Adding a symbol from outside the Tamil block before or after an answer never changes its marks.
 9. With a roll, nobody is paid or scores in a contest unless they were subscribed on its date.
 10. Every entry is either counted, or listed once by `uncounted`, and never both.
@@ -36,6 +31,7 @@ paying the nearest sum would need money from outside the fund, or a debt to the 
 - If the fund can't pay every tier its nearest multiple of `round_to`, all start from the multiple
   below. Then, best first, each tier that's due to go up does, if what's left covers all its winners
   and it wouldn't pass the tier above. So a small tier may go up where a larger, better one can't.
+  No debt is run up, even if a tier then gets ₹0.
 - `round_to` is written as a fund is: in ASCII digits, with no ₹, comma or invisible character, and
   below 2^63. It may be more than the fund.
 - Look-alikes differ: கெள typed for கௌ, or ா் for ர், has a different vowel sign. The editor can

@@ -54,7 +54,8 @@ out the carryover. A tier that rounds to nothing shows ₹0 in the report, and i
 **Rounding never pays out more than the fund.** Six winners of ₹1,000 get ₹160 each, since ₹170
 would cost ₹1,020. When the fund can't pay all the nearest sums, every tier starts from the multiple
 below. Then, best first, each tier that's due to go up does, if what's left covers all its winners
-and it wouldn't pass the tier above. The rest carries over.
+and it wouldn't pass the tier above. The rest carries over. No debt is run up, even if a tier then
+gets ₹0.
 
 ## The subscriber roll
 
@@ -114,8 +115,9 @@ the first such row begins, and what to correct.
 - **Two stray quotes,** which make one cell of the rows between them. In every kind of file, no
   cell can have both a line break (LF or CR) and as many commas as the file has columns, less one.
   That holds in every column, even an unused one or a withdrawn clue's, so a real address with that
-  many commas has to go on one line. Other cells can have line breaks. It relies on the rows being
-  whole: quotes around two rows that also lack cells can go unnoticed.
+  many commas has to go on one line. Other cells can have line breaks. The check has two limits,
+  and either can cost an entry unnoticed: rows that also lack cells, and stray quotes that pair with
+  other cells' own quotes rather than with each other.
 - **An entry that has lost its Tamil,** as it does in a spreadsheet's plain CSV format. That's one
   whose answers to the clues that stand are all ASCII, with `??` in any of them. If the reader
   really typed `??`, empty those cells. Beside an answer that has Tamil or anything else outside
