@@ -883,3 +883,20 @@ test "a wrong round_to stops the run, even in a later contest" with scenarios {
     expect run_command("winners s --contest w1") == refused(message)
   })
 }
+
+const two_entries = ["subscriber,name,1,2", "S1,a,தமிழ்,மழை", "S2,b,தமிழ்,மலை"]
+const two_winners = "subscriber,name,score,prize\nS2,b,5,600\nS1,a,4,400\n"
+
+fn unlisted(name: Str) -> Text {
+  "contests.csv doesn't list any contest for the entries in s/{name}, "
+    + "so add its row or move that folder out of the season's"
+}
+
+test "last week's winners aren't paid again when this week isn't listed" with scenarios {
+  with_contest(two_clues, two_entries, () => {
+    write_file("s/week-2/key.csv", "clue,answers,spellings,withdrawn\n{two_clues}\n")
+    write_file("s/week-2/entries.csv", "subscriber,name,1,2\nS9,z,தமிழ்,மலை\n")
+    expect_every_command_to_stop(unlisted("week-2"))
+    expect run_command("winners s --contest w1") == CommandResult { stdout: two_winners }
+  })
+}
