@@ -900,3 +900,59 @@ test "last week's winners aren't paid again when this week isn't listed" with sc
     expect run_command("winners s --contest w1") == CommandResult { stdout: two_winners }
   })
 }
+
+test "without --contest, there are results exactly when every folder of entries is listed"
+    with scenarios {
+  // These are in sorted order, on both sides of w1.
+  names = [".old", "w10", "வாரம் 2"]
+  states = names.map(_ => each("listed", "unlisted", "no entries", "a file"))
+  with_contest(two_clues, two_entries, () => {
+    var rows = ""
+    for at, name in reverse names {
+      match states[at] {
+        "listed" => {
+          rows.add("{name},0,100,1\n")
+          write_file("s/{name}/key.csv", key_1)
+          write_file("s/{name}/entries.csv", entries_1)
+        }
+        "unlisted" => write_file("s/{name}/entries.csv", "")
+        "no entries" => {
+          write_file("s/{name}/key.csv", key_1)
+          write_file("s/{name}/deeper/entries.csv", entries_1)
+        }
+        else => write_file("s/{name}", entries_1)
+      }
+    }
+
+    write_file("s/entries.csv", entries_1)
+    write_file("s/contests.csv", "contest,fund,shares,entry_limit\n{rows}w1,1000,60 40,1\n")
+    expect run_command("winners s --contest w1") == CommandResult { stdout: two_winners }
+    if states.find("unlisted") is some(first) {
+      expect_every_command_to_stop(unlisted(names[first]))
+    } else {
+      expect run_command("winners s") == CommandResult { stdout: two_winners }
+    }
+  })
+}
+
+test "a folder counts as listed exactly when --contest takes its name" with scenarios {
+  listed = "w க\u{bca}"
+  (name, is_listed) = each(
+    ("W க\u{bca}", true),
+    ("w க\u{bc6}\u{bbe}", true),
+    ("w க\u{bca}\u{200b} ", true),
+    ("wக\u{bca}", false),
+    ("w க\u{bcb}", false),
+  )
+  files = [
+    ("s/contests.csv", "contest,fund,shares,entry_limit\n{listed},1000,100,1\n"),
+    ("s/{listed}/key.csv", key_1),
+    ("s/{listed}/entries.csv", entries_1),
+    ("s/{name}/entries.csv", entries_2),
+  ]
+  with_files(files.map(file => (file.0[..], file.1[..])), () => {
+    asked = run_command("winners s --contest '{name}'")
+    expect (asked.exit_code == 0) == is_listed
+    expect run_command("winners s") == if is_listed { asked } else { refused(unlisted(name)) }
+  })
+}
