@@ -20,6 +20,8 @@
 13. Rounding moves a prize by less than `round_to`.
 14. A season with no `round_to`, or with 1 throughout, has just the results that it would have
     without rounding.
+15. If a run without `--contest` gives results, every folder of entries directly inside the season's
+    is a listed contest.
 
 ## Other rules
 - Letters earn marks by their place, as in the squares of a grid, so a dropped letter also costs the

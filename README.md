@@ -105,6 +105,11 @@ The roll has limits:
 Every command then exits with 1 and prints no results. The message gives the file, the line where
 the first such row begins, and what to correct.
 
+- **A week that isn't in contests.csv.** Without `--contest`, each folder directly inside the
+  season's that has an entries.csv must be listed. The message names the first that isn't, in sorted
+  order. A folder that can't be looked into, or a link that leads out of the season's, stops the run
+  too, since it may have entries. Names match as `--contest` does, so `W1` beside a listed `w1` goes
+  unnoticed. So does a week that has no entries.csv yet, or whose folder is deeper or elsewhere.
 - **A clue that's missing from the key.** A heading in entries.csv that has a digit, of any script,
   must be a clue in the key, standing or withdrawn. So `phone` is ignored, but `phone 2` has to be
   renamed. A missing clue with no digit in its label goes unnoticed, and ², ② and ௰ aren't digits.

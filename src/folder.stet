@@ -19,6 +19,7 @@ pub fn Results.outcome(self) -> read Outcome { @so_far.outcomes[@so_far.outcomes
 pub fn judge(folder: Path, wanted: Str?) -> Results {
   season_roll = find_roll("{folder}/subscribers.csv")
   listed = read_file("{folder}/contests.csv", text => inputs.read_contests(text, season_roll))
+  if wanted is none { refuse_unlisted(folder, listed) }
   key = wanted.map(name => tamil.name_key(name))
   last = listed.find_last_where(terms => key is none or key == tamil.name_key(terms.name))
     else fail BadInput { message: "contests.csv doesn't list {wanted else "any contest"}" }
@@ -27,6 +28,29 @@ pub fn judge(folder: Path, wanted: Str?) -> Results {
   for terms in listed[..last] { _ = play(edit so_far, folder, terms) }
   week = play(edit so_far, folder, listed[last])
   Results { week, so_far }
+}
+
+// The week before an unlisted one would be taken for the last, and its winners paid again.
+fn refuse_unlisted(folder: Path, listed: [Terms]) {
+  keys = Set.of(listed.map(terms => tamil.name_key(terms.name)))
+  names = io.list_names(folder) catch e { fail BadInput { message: "{e.unquoted()}" } }
+  for name in names {
+    if not keys.has(tamil.name_key(name)) and has_entries(folder, name) {
+      fail BadInput {
+        message: "contests.csv doesn't list any contest for the entries in {folder}/{name}, "
+          + "so add its row or move that folder out of the season's",
+      }
+    }
+  }
+}
+
+fn has_entries(folder: Path, name: Str) -> Bool {
+  io.exists("{folder}/{name}/entries.csv") catch e {
+    fail BadInput {
+      message: "can't tell whether {name} has entries, "
+        + "so make it readable or move it out of the season's folder: {e.unquoted()}",
+    }
+  }
 }
 
 // A link that leads nowhere is a roll that can't be read. Taking it for none would pay any number.

@@ -85,7 +85,10 @@ test "a mistake is reported with its place, and no results are printed" with sce
     expect run_command("report s") == refused("s/week-1/entries.csv: it isn't UTF-8 text")
 
     write_file("s/contests.csv", contests.lines()[0])
-    expect run_command("report s") == refused("contests.csv doesn't list any contest")
+    expect run_command("report s") == refused(unlisted("week-1"))
+
+    write_file("new/contests.csv", contests.lines()[0])
+    expect run_command("report new") == refused("contests.csv doesn't list any contest")
   })
 }
 
