@@ -147,10 +147,13 @@ the first such row begins, and what to correct.
 
 ## What's proved, and what's tested
 
-The proofs cover the judging, in any run that gives results. Reading the files and printing the
-results are only tested.
+The proofs are about any run that gives results, and mostly cover the judging. Parsing the files and
+printing the results are only tested.
 
 Proved:
+- **Unlisted weeks.** Without `--contest`, each name in the season's folder either matches a listed
+  contest's, or was looked into and had no entries. Matching names, and looking for entries.csv, are
+  only tested.
 - **Encodings.** Answers that Unicode counts as the same text, stored in different ways, become the
   same letters.
 - **Vowel signs.** Two Tamil answers that differ in a vowel sign stay different. Tidying an answer

@@ -17,6 +17,13 @@ pub fn Results.outcome(self) -> read Outcome { @so_far.outcomes[@so_far.outcomes
 
 // Stops at the contest that's named, or else the last. Later ones needn't have their files yet.
 pub fn judge(folder: Path, wanted: Str?) -> Results {
+  // Unless a contest is named, the folder has been checked against what contests.csv lists.
+  claim if succeeds and wanted is none {
+    any inputs.read_contests(_, _) returned contests {
+      refuse_unlisted(folder, contests) returned _
+    }
+  }
+
   season_roll = find_roll("{folder}/subscribers.csv")
   listed = read_file("{folder}/contests.csv", text => inputs.read_contests(text, season_roll))
   if wanted is none { refuse_unlisted(folder, listed) }
@@ -32,9 +39,17 @@ pub fn judge(folder: Path, wanted: Str?) -> Results {
 
 // The week before an unlisted one would be taken for the last, and its winners paid again.
 fn refuse_unlisted(folder: Path, listed: [Terms]) {
+  claim if succeeds {
+    any io.list_names(path) returned found {
+      path == folder and every name in found { is_accounted_for(folder, name, listed) }
+    }
+  }
+
   keys = Set.of(listed.map(terms => tamil.name_key(terms.name)))
   names = io.list_names(folder) catch e { fail BadInput { message: "{e.unquoted()}" } }
-  for name in names {
+  for at, name in names {
+    invariant every earlier in names[..at] { is_accounted_for(folder, earlier, listed) }
+
     if not keys.has(tamil.name_key(name)) and has_entries(folder, name) {
       fail BadInput {
         message: "contests.csv doesn't list any contest for the entries in {folder}/{name}, "
@@ -42,6 +57,11 @@ fn refuse_unlisted(folder: Path, listed: [Terms]) {
       }
     }
   }
+}
+
+spec fn is_accounted_for(folder: Path, name: Str, listed: [Terms]) -> Bool {
+  listed.any(terms => tamil.name_key(terms.name) == tamil.name_key(name))
+    or has_entries(folder, name) returned false
 }
 
 fn has_entries(folder: Path, name: Str) -> Bool {
