@@ -959,3 +959,17 @@ test "a folder counts as listed exactly when --contest takes its name" with scen
     expect run_command("winners s") == if is_listed { asked } else { refused(unlisted(name)) }
   })
 }
+
+const other_headings =
+  "these headings differ from the file's, so put this batch in the same columns and remove this row"
+
+test "a second batch with its columns in another order stops the run" with scenarios {
+  entries = ["subscriber,name,1,2", "S1,a,தமிழ்,மழை", "Subscriber,name,2,1", "S2,b,மலை,தமிழ்"]
+  with_contest(two_clues, entries, () => {
+    expect_every_command_to_stop("s/w1/entries.csv:3: {other_headings}")
+
+    write_file("s/contests.csv", "{dated_headings}\nw1,1000,60 40,1,2027-01-08\n")
+    write_file("s/subscribers.csv", "{roll_headings}\nS1,,,\nS2,,,\n")
+    expect_every_command_to_stop("s/w1/entries.csv:3: {other_headings}")
+  })
+}
