@@ -220,6 +220,34 @@ test "an unused heading is refused exactly when it has a digit, of any script" {
   }
 }
 
+test "a later row is refused exactly when it's a row of headings that differs from the file's" {
+  headings = ["subscriber", "name", "1A", "கொ"]
+  clues = key("1A,பூ,,\nகொ,பூ,,{each("yes", "no")}")
+  cells = headings.map(_ => each(headings[..] + ["", "1 A"]))
+  said =
+    refusal(() => read_entries("{headings.join(",")}\n7,\"\n\",,\n{cells.join(",")}", clues, 1))
+  if cells != headings and cells.has("subscriber") and cells.has("1A") and cells.has("கொ") {
+    expect said.starts_with("4: these headings differ")
+  } else {
+    expect said == if cells[0] == "" { "4: the entry has no subscriber" } else { "accepted" }
+  }
+}
+
+test "a later row of headings matches whatever its case, encoding or invisible characters" {
+  word = each("Subscriber", "SUBSCRIBER", "\u{feff}subscriber", " ſub\u{200d}scriber ")
+  for (one, other) in twins() {
+    (clues, first) = (key("{one},பூ,,\n1A,பூ,,"), "subscriber,{one},1A")
+    expect refusal(() => read_entries("{first}\n{word},\"{other}\",1a", clues, 1)) == "accepted"
+    expect refusal(() => read_entries("{first}\n1a,\"{other}\",{word}", clues, 1))
+      .starts_with("2: these headings differ")
+  }
+}
+
+test "a batch's headings are named, and not what its entries seem to lack" {
+  expect refusal(() => entries("subscriber,name,1A,2D\nname,subscriber,1A,2D\n,7,??,"))
+    .starts_with("2: these headings differ")
+}
+
 test "a mistyped clue heading is named" {
   expect refusal(() => entries("subscriber,1A,௨D\n7,,")).starts_with("1: \"௨D\" isn't a clue")
 }
