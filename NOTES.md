@@ -41,7 +41,7 @@
 - க்ஷ with any sign is one letter, even where a reader's space or a non-joiner parts it. So is ஸ்ரீ,
   which is the same letter as ஶ்ரீ.
 - Without a roll, subscriber numbers are trusted. A made-up or mistyped one, 1,001 for 1001, or a
-  second row of headings is a new subscriber. With a roll, it's set aside as not on the roll.
+  repeat of the headings is a new subscriber. With a roll, it's set aside as not on the roll.
 - A number that's nothing but punctuation, symbols or invisible characters is no number. `marks`
   can't be asked about such entries, so only `uncounted` shows them.
 - With a roll, even the contests after the one that `--contest` names need their dates. The dates

@@ -113,6 +113,10 @@ the first such row begins, and what to correct.
 - **A clue that's missing from the key.** A heading in entries.csv that has a digit, of any script,
   must be a clue in the key, standing or withdrawn. So `phone` is ignored, but `phone 2` has to be
   renamed. A missing clue with no digit in its label goes unnoticed, and ², ② and ௰ aren't digits.
+- **A second batch under other headings.** A later row of entries.csv is a row of headings if its
+  cells include `subscriber` and every clue's label, standing or withdrawn, matched as headings are.
+  It must match the file's headings cell for cell, and is then read as an entry from SUBSCRIBER. A
+  batch that has no headings, or whose headings lack one of those, goes unnoticed.
 - **A space typed for `|`.** An answer or an allowed spelling in the key can't have a space or a
   line break between its letters, so type an answer of two words joined, as in the grid. Spaces
   beside `|` are fine, and a withdrawn clue's answers aren't checked. Two answers with nothing

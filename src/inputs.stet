@@ -199,6 +199,7 @@ pub fn read_entries(
   name_at = entries.find_column("name")
   refuse_missing_clues(entries.headings, clues)
   answer_columns = clues.map(clue => entries.column(clue.label))
+  refuse_other_headings(entries, clues)
   refuse_lost_tamil(entries, clues)
 
   var mail = Mailbag(limit, dated), cache = WordCache {}
@@ -223,6 +224,26 @@ fn refuse_missing_clues(headings: Row, clues: [Clue]) {
       )
     }
   }
+}
+
+// A batch that was pasted in under other headings would be marked against the wrong clues.
+fn refuse_other_headings(entries: Sheet, clues: [Clue]) {
+  labels = Set.of(clues.map(clue => tamil.name_key(clue.label)))
+  for row in entries.rows {
+    if not row.cells.any(cell => is_subscriber_heading(cell)) { continue }
+    keys = row.cells.map(cell => tamil.name_key(cell))
+    if keys != entries.keys and Set.of(keys).has_all(labels) {
+      fail row.problem(
+        "these headings differ from the file's, "
+          + "so put this batch in the same columns and remove this row"
+      )
+    }
+  }
+}
+
+// Looking for a b first saves making a key of every answer, which is slow.
+fn is_subscriber_heading(cell: Str) -> Bool {
+  (cell.has('b') or cell.has('B')) and tamil.name_key(cell) == "subscriber"
 }
 
 // A spreadsheet's plain CSV format saves each Tamil character as ?, so every answer would be blank.

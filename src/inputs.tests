@@ -228,8 +228,10 @@ test "a later row is refused exactly when it's a row of headings that differs fr
     refusal(() => read_entries("{headings.join(",")}\n7,\"\n\",,\n{cells.join(",")}", clues, 1))
   if cells != headings and cells.has("subscriber") and cells.has("1A") and cells.has("கொ") {
     expect said.starts_with("4: these headings differ")
+  } else if cells[0] == "" and cells.any(cell => cell != "") {
+    expect said == "4: the entry has no subscriber"
   } else {
-    expect said == if cells[0] == "" { "4: the entry has no subscriber" } else { "accepted" }
+    expect said == "accepted"
   }
 }
 
@@ -241,6 +243,10 @@ test "a later row of headings matches whatever its case, encoding or invisible c
     expect refusal(() => read_entries("{first}\n1a,\"{other}\",{word}", clues, 1))
       .starts_with("2: these headings differ")
   }
+}
+
+test "no other character can stand for the b of subscriber" {
+  expect chars_where(char => tamil.name_key("{char}").has('b')) == ['B', 'b']
 }
 
 test "a batch's headings are named, and not what its entries seem to lack" {

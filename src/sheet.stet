@@ -11,7 +11,11 @@ pub data Row { line: Size, cells: List<Text> }
 pub fn Row.problem(self, message: Str) -> Problem { Problem { line: @line, message } }
 
 // `headings` are as they were typed, and `keys` are what they're matched by.
-pub type Sheet { pub readonly headings: Row, keys: List<Text>, pub readonly rows: List<Row> }
+pub type Sheet {
+  pub readonly headings: Row,
+  pub readonly keys: List<Text>,
+  pub readonly rows: List<Row>,
+}
   claim @keys.size == @headings.cells.size
   claim every row in @rows { row.cells.size == @headings.cells.size }
 
