@@ -973,3 +973,20 @@ test "a second batch with its columns in another order stops the run" with scena
     expect_every_command_to_stop("s/w1/entries.csv:3: {other_headings}")
   })
 }
+
+const zero_byte =
+  "the row has a zero byte, as a crash can leave, so restore the file from a good copy"
+
+test "zero bytes that a crash left stop the run" with scenarios {
+  (name, kept, zeros, line) = each(
+    ("w1/entries.csv", "subscriber,name,1,2\nS1,a,தமிழ்,மழை", 32, 2),
+    ("w1/key.csv", "clue,answers,spellings,withdrawn\n1,தமிழ்,,\n2,மலை|குன்று,,", 4, 3),
+    ("subscribers.csv", "subscriber,from,until,name\nS1,,,a", 8, 2),
+    ("contests.csv", "contest,fund,shares,entry_limit,date\nw1,1000,60 40,1,2027-", 33, 2),
+  )
+  with_contest(two_clues, two_entries, () => {
+    write_file("s/contests.csv", "{dated_headings}\nw1,1000,60 40,1,2027-01-08\n")
+    write_file("s/{name}", kept + "\u{0}".repeat(zeros))
+    expect_every_command_to_stop("s/{name}:{line}: {zero_byte}")
+  })
+}
