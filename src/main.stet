@@ -8,6 +8,13 @@ import ./report
 import ./uncounted
 import ./winners
 
+// If results are printed, no file that was read has a zero byte.
+claim before io.write_stdout(_) {
+  every io.read_text(_, _) returned text { not text.bytes.has(0) }
+}
+
+claim never uses files except [io.read_text, io.exists, io.list_names]
+
 // Marks a Tamil word puzzle contest, and divides its prizes.
 data Options {
   contest: Text?,  // the contest to judge, if not the season's last

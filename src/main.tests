@@ -1,6 +1,7 @@
 // These tests run the real main on a simulated machine, which has the example season.
+import unicode
 import server/scenarios { CommandResult, run_command, write_file }
-import ./samples { alphabet }
+import ./samples { alphabet, chars_where }
 
 const contests: Str = embed "../example/contests.csv"
 const key_1: Str = embed "../example/week-1/key.csv"
@@ -988,5 +989,62 @@ test "zero bytes that a crash left stop the run" with scenarios {
     write_file("s/contests.csv", "{dated_headings}\nw1,1000,60 40,1,2027-01-08\n")
     write_file("s/{name}", kept + "\u{0}".repeat(zeros))
     expect_every_command_to_stop("s/{name}:{line}: {zero_byte}")
+  })
+}
+
+// Each file is given as its rows. They have quotes, line breaks, unused columns and a withdrawn
+// clue.
+const files_by_row: List<(Text, List<Text>)> = [
+  (
+    "s/contests.csv",
+    ["{dated_headings},x\n", "w0,0,100,1,2027-01-01,\n", "w1,1000,60 40,1,2027-01-08,"],
+  ),
+  ("s/subscribers.csv", ["\u{feff}{roll_headings}\r\n", "S1,a,,\r\n", "\r\n", "S2,b,,\r\n"]),
+  ("s/w0/key.csv", ["clue,answers,spellings,withdrawn\n", "1,\"பூ|\nமலர்\",,\n", "2,ஆ,,yes\n"]),
+  ("s/w0/entries.csv", ["subscriber,1,2,\"a\nb\"\n", ",,\n", "S1,பூ,ஆ,\"\"\"\n\n\"\n", "S2,,,\n"]),
+]
+
+test "zeros anywhere in any file stop the run, at the line where their row begins" with scenarios {
+  (path, rows) = each(files_by_row)
+  is_to_the_end = each(false, true)
+  with_contest(two_clues, two_entries, () => {
+    for (name, whole) in files_by_row { write_file(name, whole.join("")) }
+    expect run_command("winners s") == CommandResult { stdout: two_winners }
+
+    var before = ""
+    for row in rows {
+      for first in before.size..before.size + row.size {
+        var damaged = rows.join("").into_bytes()
+        end = if is_to_the_end { damaged.size } else { first + 1 }
+        for edit byte in damaged[first..end] { byte = 0 }
+        write_file(path, damaged)
+        expect run_command("winners s") == refused("{path}:{1 + before.count("\n")}: {zero_byte}")
+      }
+
+      before.add(row)
+    }
+  })
+}
+
+test "no other control character stops the run, nor a zero byte in a file that isn't read"
+    with scenarios {
+  with_contest(two_clues, two_entries, () => {
+    write_file("s/w1/entries.xls", [0])
+    for char in chars_where(other => unicode.category(other) is :control and other != '\u{0}') {
+      write_file("s/w1/entries.csv", two_entries.join("\n").replace("மலை", "\"மலை{char}\""))
+      expect run_command("winners s") == CommandResult { stdout: two_winners }
+    }
+
+    write_file("s/contests.csv", "{rounded_headings}\nw1,1000,60 40,1,\nw2,1000,100,1,\n")
+    write_file("s/w2/entries.csv", [0])
+    expect run_command("winners s --contest w1") == CommandResult { stdout: two_winners }
+  })
+}
+
+test "a file in UTF-16 is refused for that, and not for its zero bytes" with scenarios {
+  saved: [u8; 4] = each([0xff, 0xfe, 's', 0], [0xfe, 0xff, 0, 's'])
+  with_contest(two_clues, two_entries, () => {
+    write_file("s/w1/entries.csv", saved)
+    expect run_command("winners s") == refused("s/w1/entries.csv: it isn't UTF-8 text")
   })
 }
