@@ -22,6 +22,7 @@
     without rounding.
 15. If a run without `--contest` gives results, every folder of entries directly inside the season's
     is a listed contest.
+16. If a run gives results, no file that it read has a zero byte.
 
 ## Other rules
 - Letters earn marks by their place, as in the squares of a grid, so a dropped letter also costs the
@@ -49,7 +50,8 @@
 - A date has ASCII digits, and nothing but spaces around it. One with an invisible character is
   refused, even if the cell looks empty.
 - Control and formatting characters count as invisible, and are ignored in answers and in subscriber
-  numbers.
+  numbers. A zero byte is the exception, and is reported before any other mistake in its file, unless
+  what comes before it isn't UTF-8.
 - A stray stroke or accent that could be part of a symbol, as U+0338 is of ≠, is ignored before an
   answer's first letter. Otherwise rule 8 would fail for a = typed before it. Anywhere else, a mark
   that isn't part of a symbol is kept.

@@ -127,6 +127,10 @@ the first such row begins, and what to correct.
   many commas has to go on one line. Other cells can have line breaks. The check has two limits,
   and either can cost an entry unnoticed: rows that also lack cells, and stray quotes that pair with
   other cells' own quotes rather than with each other.
+- **A zero byte,** as a crash can leave, anywhere in a file that the run reads: even in a heading, an
+  unused column or a withdrawn clue's. A stray quote above it can make the message give an earlier
+  line. Other control characters don't stop the run, and the files of contests after the one that
+  `--contest` names aren't read. A file that a crash only cut short can go unnoticed.
 - **An entry that has lost its Tamil,** as it does in a spreadsheet's plain CSV format. That's one
   whose answers to the clues that stand are all ASCII, with `??` in any of them. If the reader
   really typed `??`, empty those cells. Beside an answer that has Tamil or anything else outside
@@ -158,6 +162,7 @@ Proved:
 - **Unlisted weeks.** Without `--contest`, each name in the season's folder either matches a listed
   contest's, or was looked into and had no entries. Matching names, and looking for entries.csv, are
   only tested.
+- **Zero bytes.** No file that the run read has one.
 - **Encodings.** Answers that Unicode counts as the same text, stored in different ways, become the
   same letters.
 - **Vowel signs.** Two Tamil answers that differ in a vowel sign stay different. Tidying an answer

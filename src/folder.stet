@@ -17,6 +17,8 @@ pub fn Results.outcome(self) -> read Outcome { @so_far.outcomes[@so_far.outcomes
 
 // Stops at the contest that's named, or else the last. Later ones needn't have their files yet.
 pub fn judge(folder: Path, wanted: Str?) -> Results {
+  claim if succeeds { has_read_no_zero_byte() }
+
   // Unless a contest is named, the folder has been checked against what contests.csv lists.
   claim if succeeds and wanted is none {
     any inputs.read_contests(_, _) returned contests {
@@ -32,7 +34,12 @@ pub fn judge(folder: Path, wanted: Str?) -> Results {
     else fail BadInput { message: "contests.csv doesn't list {wanted else "any contest"}" }
 
   var so_far = Season()
-  for terms in listed[..last] { _ = play(edit so_far, folder, terms) }
+  for terms in listed[..last] {
+    invariant has_read_no_zero_byte()
+
+    _ = play(edit so_far, folder, terms)
+  }
+
   week = play(edit so_far, folder, listed[last])
   Results { week, so_far }
 }
@@ -113,6 +120,23 @@ fn play(edit so_far: Season, folder: Path, terms: Terms) -> Contest {
 }
 
 fn read_file<T: Owned>(path: Path, parse: fn(Str) -> T fails Problem) -> T {
-  text = io.read_text(path) catch e { fail BadInput { message: "{e.unquoted()}" } }
+  text = read_undamaged(path)
   parse(text) catch e { fail BadInput { message: "{path}:{e.line}: {e.message}" } }
+}
+
+pub spec fn has_read_no_zero_byte() -> Bool {
+  every io.read(_, _) returned bytes { not bytes.has(0) }
+}
+
+fn read_undamaged(path: Path) -> Text {
+  bytes = io.read(path) catch e { fail BadInput { message: "{e.unquoted()}" } }
+  not_utf8 = BadInput { message: "{io.error(path, :not_utf8).unquoted()}" }
+  zero_at = bytes.find(0) else return bytes.into_text() else fail not_utf8
+
+  // The zeros may begin inside a character. If more than that is wrong, as in UTF-16, say so.
+  before = bytes[..zero_at].trim_partial_char().utf8() else fail not_utf8
+  fail BadInput {
+    message: "{path}:{sheet.line_of_last_row(before)}: "
+      + "the row has a zero byte, as a crash can leave, so restore the file from a good copy",
+  }
 }

@@ -9,11 +9,8 @@ import ./uncounted
 import ./winners
 
 // If results are printed, no file that was read has a zero byte.
-claim before io.write_stdout(_) {
-  every io.read_text(_, _) returned text { not text.bytes.has(0) }
-}
-
-claim never uses files except [io.read_text, io.exists, io.list_names]
+claim before io.write_stdout(_) { folder.has_read_no_zero_byte() }
+claim never uses files except [io.read, io.exists, io.list_names]
 
 // Marks a Tamil word puzzle contest, and divides its prizes.
 data Options {

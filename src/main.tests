@@ -159,7 +159,12 @@ test "what anyone wrote for a withdrawn clue changes nothing, that week or later
       outputs.push(commands.map(command => run_command(command)))
     }
 
-    // This is damage to the file, in any column.
+    // These are damage to the file, in any column.
+    if typed.has('\u{0}') {
+      expect outputs[1].all(output => output == refused("s/week-1/entries.csv:2: {zero_byte}"))
+      return
+    }
+
     if (typed.has('\n') or typed.has('\r')) and typed.count(",") >= 5 {
       expect outputs[1].all(output => output == refused("s/week-1/entries.csv:2: {swallowed}"))
       return

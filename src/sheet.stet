@@ -58,13 +58,26 @@ fn swallows_rows(cell: Str, columns: Size) -> Bool {
   (cell.has('\n') or cell.has('\r')) and cell.count(",") >= columns - 1
 }
 
-// Zero bytes don't count, since a crash can leave them where rows were.
 fn is_empty_cell(cell: Str) -> Bool {
   for char in cell.chars {
-    if char == '\u{0}' or not tamil.is_invisible(char) { return false }
+    if not tamil.is_invisible(char) { return false }
   }
 
   true
+}
+
+// The line where the row begins in which a file was cut short. `csv.reader` can't say, since the
+// cut may leave a quote open.
+pub fn line_of_last_row(text: Str) -> Size {
+  var line = 1, row_line = 1, is_quoted = false
+  for byte in text.bytes {
+    if byte == '"' { is_quoted = not is_quoted }
+    if byte != '\n' { continue }
+    line += 1
+    if not is_quoted { row_line = line }
+  }
+
+  row_line
 }
 
 // Only a heading that's looked for has to be unique.

@@ -8,7 +8,7 @@ fn column_of(text: Str, heading: Str) -> List<Text> {
 
 test "an empty row is skipped, wherever it is and however many cells it has" {
   (at, commas) = (each(0..=3), each(0..=3))
-  for char in invisible_chars().filter(other => other != '\u{0}') {
+  for char in invisible_chars() {
     var lines: List<Text> = ["a,b", "1,2", "3,4"]
     lines.insert(at, "\"{char}\"{",".repeat(commas)}")
     expect column_of(lines.join("\n"), "b") == ["2", "4"]
@@ -26,8 +26,8 @@ test "a column is found exactly when one heading names it, whatever the others a
   }
 }
 
-test "a row that's short, long or wiped out by a crash is refused" {
-  row = each("1", "1,2,3", "1,2,", "\u{0}\u{0}\u{0}")
+test "a row that's short or long is refused" {
+  row = each("1", "1,2,3", "1,2,")
   expect Sheet.read("a,b\n\n{row}") fails Problem { line: 3, .. }
 }
 
