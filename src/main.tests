@@ -1053,3 +1053,35 @@ test "a file in UTF-16 is refused for that, and not for its zero bytes" with sce
     expect run_command("winners s") == refused("s/w1/entries.csv: it isn't UTF-8 text")
   })
 }
+
+test "a symbol in a number doesn't get around the entry limit" with scenarios {
+  entries = """
+    subscriber,name,1,2
+    S1,a,தமிழ்,மலை
+    S1´,a,தமிழ்,மலை
+    S1≠,a,தமிழ்,மலை
+    Ｓ１™,a,தமிழ்,மலை
+    №101,b,தமிழ்,மலை
+    101,b,தமிழ்,மலை
+    12´3,c,தமிழ்,மழை
+    12/3,c,தமிழ்,மலை
+    12E3,d,தமிழ்,மழை
+    """
+  paid = "subscriber,name,score,prize\n101,b,5,300\nS1,a,5,300\n12-3,c,4,200\n12E3,d,4,200\n"
+  with_contest(two_clues, [entries], () => {
+    expect run_command("winners s") == CommandResult { stdout: paid }
+
+    write_file("s/w1/entries.csv", "subscriber,name,1,2\n´,a,தமிழ்,மலை\n")
+    expect_every_command_to_stop("s/w1/entries.csv:2: the entry has no subscriber")
+  })
+}
+
+test "a symbol in a number doesn't part an entry from the roll, or from marks" with scenarios {
+  with_contest(two_clues, ["subscriber,1,2", "S1´,தமிழ்,மழை", "S2,தமிழ்,மலை", "´,,"], () => {
+    write_file("s/contests.csv", "{dated_headings}\nw1,1000,60 40,1,2027-01-08\n")
+    write_file("s/subscribers.csv", "{roll_headings}\nS1,a,,\n₨S2,b,,\n")
+    expect run_command("winners s") == CommandResult { stdout: two_winners }
+    expect run_command("uncounted s").stdout == "{uncounted_headings}4,,,0,no number\n"
+    expect run_command("marks s S1™").stdout.contains("Subscriber  S1\nScore       4\n")
+  })
+}
