@@ -19,16 +19,46 @@ test "every encoding of every letter makes the same number, whatever is ignored 
   }
 }
 
-// Some symbols stand for letters, digits or accents, as Ⓢ does for S.
-fn spells_something(char: Char) -> Bool {
-  unicode.nfkd("{char}").char_list().any(part => unicode.category(part).label[0] is 'L' | 'M' | 'N')
+// Each punctuation mark and symbol, whole and decomposed.
+fn stored_symbols() -> Set<Text> {
+  symbols = chars_where(char => unicode.category(char).label[0] is 'P' | 'S')
+  Set.of(symbols.map(char => "{char}") + symbols.map(char => unicode.nfd("{char}")))
 }
 
-test "no punctuation mark or symbol makes another subscriber" {
-  symbols = chars_where(char => unicode.category(char).label[0] is 'P' | 'S')
-  for char in symbols.filter(symbol => not spells_something(symbol)) {
-    expect subscriber("{char}S{char}1{char}").number == "S1"
+test "every punctuation mark and symbol acts as a backtick does, however it's stored" {
+  (shape, number) = each(
+    ("_S_1_", "S1"),
+    ("_Ｓ１__", "S1"),
+    ("_042", "42"),
+    ("12_3", "12-3"),
+    ("க_\u{bc6}_\u{bbe}ல_\u{bcd}1", "கொல்1"),
+    ("S1_\u{323}", "S1\u{323}"),
+    ("_", "no number"),
+  )
+  for symbol in stored_symbols() {
+    sender = Subscriber.read(shape.replace("_", symbol))
+    expect (symbol, sender?.number else "no number") == (symbol, number)
   }
+}
+
+test "no symbol before or after a number changes it, even if it could take the number's marks" {
+  typed = each("\u{338}S1", "\u{344}1", "\u{323}\u{301}S", "௹ \u{338}1", "\u{1d165}", "S1\u{338}")
+  for symbol in stored_symbols() {
+    expect (symbol, Subscriber.read(symbol + typed)) == (symbol, Subscriber.read(typed))
+    expect (symbol, Subscriber.read(typed + symbol)) == (symbol, Subscriber.read(typed))
+  }
+}
+
+test "no symbol before or after any text makes another subscriber" (typed: Text) {
+  for symbol in ["`", "=", "≠", "¨", "\u{385}", "\u{2adc}", "\u{1d160}", "№", "௹", "\u{2800}"] {
+    expect Subscriber.read(symbol + typed) == Subscriber.read(typed)
+    expect Subscriber.read(typed + symbol) == Subscriber.read(typed)
+  }
+}
+
+test "a mark that's no part of a symbol still makes a different number" {
+  (symbol, mark) = (each("", "`", "≠", "´", "\u{385}"), each("\u{338}", "\u{301}"))
+  expect subscriber("S1{symbol}{mark}").number == "S1{mark}"
 }
 
 test "no invisible character makes another subscriber" {
