@@ -23,6 +23,8 @@
 15. If a run without `--contest` gives results, every folder of entries directly inside the season's
     is a listed contest.
 16. If a run gives results, no file that it read has a zero byte.
+17. Adding punctuation or a symbol before or after my subscriber number never makes me another
+    subscriber.
 
 ## Other rules
 - Letters earn marks by their place, as in the squares of a grid, so a dropped letter also costs the
@@ -53,8 +55,10 @@
   numbers. A zero byte is the exception, and is reported before any other mistake in its file, unless
   what comes before it isn't UTF-8.
 - A stray stroke or accent that could be part of a symbol, as U+0338 is of ≠, is ignored before an
-  answer's first letter. Otherwise rule 8 would fail for a = typed before it. Anywhere else, a mark
-  that isn't part of a symbol is kept.
+  answer's first letter, or a number's first letter or digit. Otherwise rules 8 and 17 would fail for
+  a = typed before it. Anywhere else, a mark that isn't part of a symbol is kept.
+- Three symbols are blank: U+2800, U+FFFC and U+1D159. In a number they part two digits, as every
+  symbol does. For all else, they're invisible.
 - Subscriber numbers match whatever their case, spaces, encoding or script of digits. Punctuation
   and symbols only matter between digits, and a plain number's leading zeros are dropped. They're
   printed in that form. One that a spreadsheet has rounded, such as 9.19877E+11, stops the run.

@@ -144,6 +144,10 @@ the first such row begins, and what to correct.
   Unicode classes as symbols, such as `~`, `|`, ₹ and emoji, except those in its Tamil block, such
   as ௹. One such as ≠ is ignored whole, however it's stored. The key can't have them. ℹ️ and keycaps
   such as 1️⃣ aren't symbols to Unicode, so they still make an answer wrong.
+- **Subscriber numbers.** All that Unicode classes as punctuation or a symbol is ignored, even ௹ or
+  one that looks like letters, except that it parts two digits. So `S1™` is S1, `№101` is 101, `12´3`
+  is 12-3, and ´ alone is no number. Ⓢ is a symbol too, while ℹ️ and keycaps aren't. Full-width
+  letters and digits match plain ones.
 - **Marks.** A clue is worth a mark for each letter of its printed answer, and any accepted answer or
   allowed spelling earns them all. Anything else earns a mark for each letter in its right place in
   the one that it fits best, but never full marks. A withdrawn clue earns nothing.
@@ -220,7 +224,7 @@ Only tested:
 - Finding the roll, reading its rows and dates, and giving each contest the roll and its own date.
 - Telling who sent an entry, which the roll, the entry limit and being paid once all depend on. The
   tests try a number with every encoding of every letter, and with each invisible character,
-  punctuation mark and symbol, apart from those that stand for a letter, a digit or an accent.
+  punctuation mark and symbol, whole and decomposed.
 - Filling in the names in `winners`, and the numbers, names and reasons in `uncounted`, and writing
   both lists as CSV.
 - All that's printed, including cutting the standings and the wrong answers to the length asked for.

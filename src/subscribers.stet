@@ -26,15 +26,30 @@ pub fn Subscriber.read(typed: Str) -> Subscriber? {
   Subscriber { number: tamil.compose(number[zeros..]) }
 }
 
-// Decomposed, in capitals and ASCII digits, with nothing invisible.
+// In capitals, with ASCII digits and symbols, and nothing invisible.
 fn in_plain_characters(typed: Str) -> Text {
+  // Symbols go first, or ™ would become letters and ´ an accent.
   var plain = ""
-  for char in unicode.upper(unicode.nfkd(typed)).chars {
+  for char in unicode.upper(unicode.nfkd(with_ascii_symbols(typed))).chars {
     if unicode.digit_value(char) is some(digit) {
       plain.add_int(digit)
     } else if not tamil.is_invisible(char) {
       plain.push_char(char)
     }
+  }
+
+  // That can uncover more, such as the slash of ½ or a stray mark that now comes first.
+  with_ascii_symbols(plain)
+}
+
+// All punctuation and symbols act alike, so a backtick can stand for any, however it's stored.
+fn with_ascii_symbols(text: Str) -> Text {
+  if text.is_ascii() { return text }  // The usual case.
+
+  // Composing first keeps a symbol from taking a mark that only follows it.
+  var plain = ""
+  for char in tamil.without_symbol_marks(unicode.nfc(text).char_list()) {
+    plain.push_char(if unicode.is_punctuation_or_symbol(char) { '`' } else { char })
   }
 
   plain

@@ -194,7 +194,7 @@ fn is_part_of_symbol(char: Char, base: Char?) -> Bool {
 }
 
 // Leaves just the base of each decomposed symbol, which is then ignored like any other.
-fn without_symbol_marks(chars: [Char]) -> List<Char> {
+pub fn without_symbol_marks(chars: [Char]) -> List<Char> {
   claim if every char in chars { is_ignored(char) or is_tamil(Int(char)) } { result == chars }
 
   if not chars.any(char => is_part_of_symbol(char, none)) { return chars }  // The usual case.
