@@ -1085,3 +1085,17 @@ test "a symbol in a number doesn't part an entry from the roll, or from marks" w
     expect run_command("marks s S1™").stdout.contains("Subscriber  S1\nScore       4\n")
   })
 }
+
+test "a rounded number stops the run, even with a comma or something beside it" with scenarios {
+  typed = each("9,19877E+11", "9.19877E+11\u{200e}", "\u{200b}9.19877E+11", "'9.19877E+11")
+  entries = ["subscriber,name,1,2", "\"_\",a,தமிழ்,மழை", "\"_\",b,தமிழ்,மலை"].join("\n")
+  said = "a spreadsheet has rounded the subscriber number to {typed}"
+  with_contest(two_clues, [entries.replace("_", typed)], () => {
+    expect_every_command_to_stop("s/w1/entries.csv:2: {said}")
+
+    write_file("s/w1/entries.csv", two_entries.join("\n"))
+    write_file("s/contests.csv", "{dated_headings}\nw1,1000,60 40,1,2027-01-08\n")
+    write_file("s/subscribers.csv", "{roll_headings}\nS1,a,,\n\"{typed}\",b,,\n")
+    expect_every_command_to_stop("s/subscribers.csv:3: {said}")
+  })
+}
