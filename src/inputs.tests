@@ -285,6 +285,37 @@ test "a whole number is read as it is, and any rounded one is refused" (number: 
   }
 }
 
+// Entries and the roll have to agree.
+fn is_refused_as_rounded(typed: Str) -> Bool {
+  in_entries = refusal(() => entries("subscriber,1A,2D\n\"{typed}\",,"))
+  on_roll = refusal(() => roll_of("\"{typed}\",,,"))
+  expect in_entries == on_roll.replace("the row", "the entry")
+  in_entries.starts_with("2: a spreadsheet has rounded")
+}
+
+test "a number is rounded exactly when it has a digit, E+ and a digit, or is a float with E+" {
+  typed = List.filled_by(5, _ => each("1", "E", "+", ".", "S")).join("")
+  expect is_refused_as_rounded(typed) == (typed.contains("1E+1") or typed == "1.E+1")
+}
+
+test "nothing invisible inside a rounded number hides it, nor any symbol around it" {
+  for char in invisible_chars() {
+    expect is_refused_as_rounded("_9.2_e_+_11_".replace("_", "{char}"))
+  }
+
+  for char in chars_where(other => unicode.category(other).label[0] is 'P' | 'S' and other != '"') {
+    expect is_refused_as_rounded("_9_2E+11_".replace("_", "{char}"))
+  }
+}
+
+test "a rounded number's digits and E match as they do in any number" {
+  for typed in ["௯.௨E+௧௧", "９Ｅ+１１", "9E+999", "+91 9E+11"] {
+    expect is_refused_as_rounded(typed)
+  }
+
+  for typed in ["12E3", "12E-3", "12Ⓔ+3", "12E＋3"] { expect not is_refused_as_rounded(typed) }
+}
+
 test "entries are refused if they've lost their Tamil, but not for ?? beside a Tamil answer" {
   for encodings in alphabet() {
     word = "{encodings[0]}க"
