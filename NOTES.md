@@ -61,7 +61,7 @@
   symbol does. For all else, they're invisible.
 - Subscriber numbers match whatever their case, spaces, encoding or script of digits. Punctuation
   and symbols only matter between digits, and a plain number's leading zeros are dropped. They're
-  printed in that form. One that a spreadsheet has rounded, such as 9.19877E+11, stops the run.
+  printed in that form.
 - Headings, clue labels, `withdrawn` and `--contest` match whatever their case, encoding or
   invisible characters, but spaces inside them count. A contest's folder has to be named exactly as
   contests.csv stores it.

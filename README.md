@@ -131,6 +131,10 @@ the first such row begins, and what to correct.
   unused column or a withdrawn clue's. A stray quote above it can make the message give an earlier
   line. Other control characters don't stop the run, and the files of contests after the one that
   `--contest` names aren't read. A file that a crash only cut short can go unnoticed.
+- **A rounded subscriber number,** such as 9.19877E+11 or 9,19877E+11, in entries or the roll. That's
+  one with a digit, `E+` or `e+`, and a digit in a row, leaving aside spaces and invisible
+  characters, or a plain number such as 9.E+11. The digits can be of any script, but the `+` must be
+  ASCII. `12E3` is still a number, and one that was rounded to 919877000000 goes unnoticed.
 - **An entry that has lost its Tamil,** as it does in a spreadsheet's plain CSV format. That's one
   whose answers to the clues that stand are all ASCII, with `??` in any of them. If the reader
   really typed `??`, empty those cells. Beside an answer that has Tamil or anything else outside

@@ -265,7 +265,7 @@ fn read_subscriber(row: Row, column: Size) -> Subscriber? {
   typed = row.cells[column]
 
   // Every number that begins with the same digits would be taken for one subscriber.
-  if typed.upper_ascii().contains("E+") and typed.to_float() is not none {
+  if subscribers.is_rounded(typed) {
     fail row.problem("a spreadsheet has rounded the subscriber number to {typed}")
   }
 

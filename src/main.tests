@@ -1089,7 +1089,8 @@ test "a symbol in a number doesn't part an entry from the roll, or from marks" w
 test "a rounded number stops the run, even with a comma or something beside it" with scenarios {
   typed = each("9,19877E+11", "9.19877E+11\u{200e}", "\u{200b}9.19877E+11", "'9.19877E+11")
   entries = ["subscriber,name,1,2", "\"_\",a,தமிழ்,மழை", "\"_\",b,தமிழ்,மலை"].join("\n")
-  said = "a spreadsheet has rounded the subscriber number to {typed}"
+  escaped = typed.replace("\u{200e}", `\xe2\x80\x8e`)
+  said = "a spreadsheet has rounded the subscriber number to {escaped}"
   with_contest(two_clues, [entries.replace("_", typed)], () => {
     expect_every_command_to_stop("s/w1/entries.csv:2: {said}")
 

@@ -26,6 +26,22 @@ pub fn Subscriber.read(typed: Str) -> Subscriber? {
   Subscriber { number: tamil.compose(number[zeros..]) }
 }
 
+// Whether a spreadsheet has rounded it, as to 9.19877E+11, whatever its decimal mark.
+pub fn is_rounded(typed: Str) -> Bool {
+  if not typed.has('+') { return false }
+  if typed.upper_ascii().contains("E+") and typed.to_float() is not none { return true }  // 9.E+11
+
+  visible = unicode.split_where(typed, tamil.is_invisible).join("")
+  var is_in_exponent = false
+  for part in visible.split('+') {
+    plain = in_plain_characters(part)
+    if is_in_exponent and plain.bytes is ['0'..='9', ..] { return true }
+    is_in_exponent = plain.bytes is [.., '0'..='9', 'E']
+  }
+
+  false
+}
+
 // In capitals, with ASCII digits and symbols, and nothing invisible.
 fn in_plain_characters(typed: Str) -> Text {
   // Symbols go first, or ™ would become letters and ´ an accent.
