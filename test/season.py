@@ -52,6 +52,11 @@ def as_sent(word):
     return before + stored(word) + after
 
 
+def as_typed(number):
+    before, after = rng.choices([""] * 12 + ["`", "´", "™", "№", "≠", "=\u0338"], k=2)
+    return before + number.replace("S", rng.choice(["S", "s-", "Ｓ"])) + after
+
+
 def attempt(words, skill):
     word = rng.choice(words)
     if rng.random() < skill:
@@ -82,7 +87,7 @@ def write_roll(highest_number, weeks):
             rows.append((f"S{number}", rng.choice(["", f"name{len(rows)}"]), first, last))
     rng.shuffle(rows)
     write_csv("season/subscribers.csv", [["subscriber", "name", "from", "until"]] + [
-        [who.replace("S", rng.choice(["S", "s-"])), name,
+        [as_typed(who), name,
          *("" if end is None else day(end) for end in ends)]
         for who, name, *ends in rows
     ])
@@ -121,7 +126,7 @@ def write_contest(name, entry_count, has_roll):
             sender = ""
         entries.append((sender, [attempt(words, skill) for words in key.values()]))
     write_csv(f"season/{name}/entries.csv", [["subscriber", *key]] + [
-        [sender.replace("S", rng.choice(["S", "s-"])), *map(as_sent, answers)]
+        [as_typed(sender), *map(as_sent, answers)]
         for sender, answers in entries
     ])
     return {clue: words for clue, words in key.items() if clue not in withdrawn}, entries
