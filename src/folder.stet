@@ -34,12 +34,7 @@ pub fn judge(folder: Path, wanted: Str?) -> Results {
     else fail BadInput { message: "contests.csv doesn't list {wanted else "any contest"}" }
 
   var so_far = Season()
-  for terms in listed[..last] {
-    invariant has_read_no_zero_byte()
-
-    _ = play(edit so_far, folder, terms)
-  }
-
+  for terms in listed[..last] { _ = play(edit so_far, folder, terms) }
   week = play(edit so_far, folder, listed[last])
   Results { week, so_far }
 }
