@@ -1,5 +1,10 @@
 # Notes
 
+## Open questions for the owner
+**Should something that can't be looked into count as an unlisted week?** The program can't tell
+whether a locked folder, or a link that leads out of the season's folder, has an entries.csv. To
+keep rule 15, either stops a run without `--contest`, even if it's harmless.
+
 ## Rules that must always hold
 1. However my keyboard stores a letter, it scores the same.
 2. A different vowel sign makes a different letter, and a wrong answer never earns full marks.
@@ -52,11 +57,11 @@
 - A date has ASCII digits, and nothing but spaces around it. One with an invisible character is
   refused, even if the cell looks empty.
 - Control and formatting characters count as invisible, and are ignored in answers and in subscriber
-  numbers. A zero byte is the exception, and is reported before any other mistake in its file, unless
-  what comes before it isn't UTF-8.
+  numbers. A zero byte is the exception, and is reported before any other mistake in its file,
+  unless what comes before it isn't UTF-8.
 - A stray stroke or accent that could be part of a symbol, as U+0338 is of ≠, is ignored before an
-  answer's first letter, or a number's first letter or digit. Otherwise rules 8 and 17 would fail for
-  a = typed before it. Anywhere else, a mark that isn't part of a symbol is kept.
+  answer's first letter, or a number's first letter or digit. Otherwise rules 8 and 17 would fail
+  for a = typed before it. Anywhere else, a mark that isn't part of a symbol is kept.
 - Three symbols are blank: U+2800, U+FFFC and U+1D159. In a number they part two digits, as every
   symbol does. For all else, they're invisible.
 - Subscriber numbers match whatever their case, spaces, encoding or script of digits. Punctuation

@@ -127,14 +127,14 @@ the first such row begins, and what to correct.
   many commas has to go on one line. Other cells can have line breaks. The check has two limits,
   and either can cost an entry unnoticed: rows that also lack cells, and stray quotes that pair with
   other cells' own quotes rather than with each other.
-- **A zero byte,** as a crash can leave, anywhere in a file that the run reads: even in a heading, an
-  unused column or a withdrawn clue's. A stray quote above it can make the message give an earlier
-  line. Other control characters don't stop the run, and the files of contests after the one that
-  `--contest` names aren't read. A file that a crash only cut short can go unnoticed.
-- **A rounded subscriber number,** such as 9.19877E+11 or 9,19877E+11, in entries or the roll. That's
-  one with a digit, `E+` or `e+`, and a digit in a row, leaving aside spaces and invisible
+- **A zero byte,** as a crash can leave, anywhere in a file that the run reads: even in a heading,
+  an unused column or a withdrawn clue's. A stray quote above it can make the message give an
+  earlier line. Other control characters don't stop the run, and the files of contests after the one
+  that `--contest` names aren't read. A file that a crash only cut short can go unnoticed.
+- **A rounded subscriber number,** such as 9.19877E+11 or 9,19877E+11, in entries or the roll.
+  That's one with a digit, `E+` or `e+`, and a digit in a row, leaving aside spaces and invisible
   characters, or a plain number such as 9.E+11. The digits can be of any script, but the `+` must be
-  ASCII. `12E3` is still a number, and one that was rounded to 919877000000 goes unnoticed.
+  ASCII. `12E3` is still a number, and one that's stored as 919877000000 goes unnoticed.
 - **An entry that has lost its Tamil,** as it does in a spreadsheet's plain CSV format. That's one
   whose answers to the clues that stand are all ASCII, with `??` in any of them. If the reader
   really typed `??`, empty those cells. Beside an answer that has Tamil or anything else outside
@@ -149,12 +149,12 @@ the first such row begins, and what to correct.
   as ௹. One such as ≠ is ignored whole, however it's stored. The key can't have them. ℹ️ and keycaps
   such as 1️⃣ aren't symbols to Unicode, so they still make an answer wrong.
 - **Subscriber numbers.** All that Unicode classes as punctuation or a symbol is ignored, even ௹ or
-  one that looks like letters, except that it parts two digits. So `S1™` is S1, `№101` is 101, `12´3`
-  is 12-3, and ´ alone is no number. Ⓢ is a symbol too, while ℹ️ and keycaps aren't. Full-width
-  letters and digits match plain ones.
-- **Marks.** A clue is worth a mark for each letter of its printed answer, and any accepted answer or
-  allowed spelling earns them all. Anything else earns a mark for each letter in its right place in
-  the one that it fits best, but never full marks. A withdrawn clue earns nothing.
+  one that looks like letters, except that it parts two digits. So `S1™` is S1, `№101` is 101,
+  `12´3` is 12-3, and ´ alone is no number. Ⓢ is a symbol too, while ℹ️ and keycaps aren't.
+  Full-width letters and digits match plain ones.
+- **Marks.** A clue is worth a mark for each letter of its printed answer, and any accepted answer
+  or allowed spelling earns them all. Anything else earns a mark for each letter in its right place
+  in the one that it fits best, but never full marks. A withdrawn clue earns nothing.
 - **Entries.** A subscriber's earliest entries count, up to the limit, and the best is their score.
 - **Prizes.** Subscribers with the same score split its share equally, rounded down to a rupee, but
   never get more each than the tier above. That's then paid as a [round sum](#round-sums). Zero wins
@@ -222,7 +222,8 @@ Only tested:
 - That a symbol before or after an answer never changes its marks. The tests try every symbol, whole
   and decomposed.
 - Reading the files, and refusing damaged ones and the slips above. The tests try two stray quotes
-  in every column and pair of rows of small files.
+  in every column and pair of rows of small files, and the line that's given for a zero at each
+  byte.
 - Playing the listed contests in order, and showing the results of the one that was asked for.
 - Reading `round_to`, and taking a missing column or an empty cell for 1.
 - Finding the roll, reading its rows and dates, and giving each contest the roll and its own date.
