@@ -25,8 +25,52 @@ fn with_example(scene: fn()) {
   with_files(files, scene)
 }
 
+const contest_headings = "contest,fund,shares,entry_limit"
+const dated_headings = "{contest_headings},date"
+const rounded_headings = "{contest_headings},round_to"
+const key_headings = "clue,answers,spellings,withdrawn"
+const roll_headings = "subscriber,name,from,until"
+
+// These share 1,000 rupees 60 to 40, and allow one entry each.
+const one_contest = "{contest_headings}\nw1,1000,60 40,1\n"
+const dated_contest = "{dated_headings}\nw1,1000,60 40,1,2027-01-08\n"
+
+const two_clues = "1,தமிழ்,,\n2,மலை|குன்று,,"
+const two_entries = ["subscriber,name,1,2", "S1,a,தமிழ்,மழை", "S2,b,தமிழ்,மலை"]
+const two_winners = "subscriber,name,score,prize\nS2,b,5,600\nS1,a,4,400\n"
+
+// A season with the one folder w1. `entries` are the lines of entries.csv and `clues` are the rows
+// of the key, while `listed` is all of contests.csv and `roll` is all of subscribers.csv.
+fn with_contest(
+  entries: [Str],
+  clues: Str = two_clues,
+  listed: Str = one_contest,
+  roll: Str? = none,
+  scene: fn(),
+) {
+  (key, sent) = ("{key_headings}\n{clues}\n", "{entries.join("\n")}\n")
+  var files: List<(Str, Str)> = [
+    ("s/contests.csv", listed),
+    ("s/w1/key.csv", key),
+    ("s/w1/entries.csv", sent),
+  ]
+  if roll is some(subscribed) { files.push(("s/subscribers.csv", subscribed)) }
+  with_files(files, scene)
+}
+
+// The same, with a date for the contest and a roll that has these rows.
+fn with_roll(rows: Str, entries: [Str], scene: fn()) {
+  with_contest(entries, listed: dated_contest, roll: "{roll_headings}\n{rows}\n", scene)
+}
+
 fn refused(message: Str) -> CommandResult {
   CommandResult { exit_code: 1, stderr: "puzzle: {message}\n" }
+}
+
+fn expect_every_command_to_stop(message: Str) {
+  for command in ["report s", "winners s", "uncounted s", "marks s S1"] {
+    expect run_command(command) == refused(message)
+  }
 }
 
 test "the report is on the last contest" with scenarios {
@@ -239,27 +283,9 @@ test "a fund isn't paid again when its contest's entries were saved without thei
   })
 }
 
-const two_clues = "1,தமிழ்,,\n2,மலை|குன்று,,"
-
-// A season of one contest, which shares 1,000 rupees 60 to 40. `clues` are the rows of its key.
-fn with_contest(clues: Str, entries: [Str], scene: fn()) {
-  files: List<(Text, Text)> = [
-    ("s/contests.csv", "contest,fund,shares,entry_limit\nw1,1000,60 40,1\n"),
-    ("s/w1/key.csv", "clue,answers,spellings,withdrawn\n{clues}\n"),
-    ("s/w1/entries.csv", "{entries.join("\n")}\n"),
-  ]
-  scenarios.run(main, autostart: false, files: files.map(x => (x.0[..], x.1.bytes)), scene)
-}
-
-fn expect_every_command_to_stop(message: Str) {
-  for command in ["report s", "winners s", "uncounted s", "marks s S1"] {
-    expect run_command(command) == refused(message)
-  }
-}
-
 test "a clue that's missing from the key stops the run" with scenarios {
   entries = ["subscriber,name,1,2,3", "S1,மீனா,தமிழ்,மழை,பொங்கல்", "S2,கயல்,தமிழ்,மலை,"]
-  with_contest(two_clues, entries, () => {
+  with_contest(entries, () => {
     expect_every_command_to_stop(
       "s/w1/entries.csv:1: \"3\" isn't a clue in the key, "
         + "so add it to key.csv or correct the heading"
@@ -276,14 +302,14 @@ test "a space typed for | stops the run" with scenarios {
     "S2,கயல்,தமிழ்,குன்று",
     "S3,அன்பு,தமிழ்,மழை",
   ]
-  with_contest("1,தமிழ்,,\n2,மலை குன்று,,", entries, () => {
+  with_contest(entries, clues: "1,தமிழ்,,\n2,மலை குன்று,,", () => {
     expect_every_command_to_stop("s/w1/key.csv:3: \"மலை குன்று\" {space_advice}")
   })
 }
 
 test "a line break between allowed spellings stops the run" with scenarios {
   entries = ["subscriber,name,1,2", "S1,மீனா,தமிழ்,அவ்வை"]
-  with_contest("1,தமிழ்,,\n2,ஔவை,\"அவ்வை\nஅவ்வய்\",", entries, () => {
+  with_contest(entries, clues: "1,தமிழ்,,\n2,ஔவை,\"அவ்வை\nஅவ்வய்\",", () => {
     expect_every_command_to_stop("s/w1/key.csv:3: \"அவ்வை\\x0aஅவ்வய்\" {space_advice}")
   })
 }
@@ -298,7 +324,7 @@ test "two stray quotes that swallow entries stop the run" with scenarios {
     "S2,கயல்,தமிழ்,மலை",
     "S3,அன்பு,தமில்,மழை\"",
   ]
-  with_contest(two_clues, entries, () => {
+  with_contest(entries, () => {
     expect_every_command_to_stop("s/w1/entries.csv:2: {swallowed}")
   })
 }
@@ -324,7 +350,7 @@ const lost_tamil = "the Tamil has become ??, so this wasn't saved as UTF-8. Rest
 
 test "entries that lost their Tamil stop the run, though others kept theirs" with scenarios {
   entries = ["subscriber,name,1,2", "S1,மீனா,தமில்,மழை", "S2,????,?????,???", "S3,?????,?????,??????"]
-  with_contest(two_clues, entries, () => {
+  with_contest(entries, () => {
     expect_every_command_to_stop("s/w1/entries.csv:3: {lost_tamil}")
   })
 }
@@ -336,7 +362,7 @@ test "files that only resemble those slips are read" with scenarios {
     "S2,கயல்,,,தமிழ்,??,",
     "S3,அன்பு,,,,,??",
   ]
-  with_contest("1,தமிழ்,,\n2,மலை | குன்று,,\n3,கடல் ஆழி,,yes", entries, () => {
+  with_contest(entries, clues: "1,தமிழ்,,\n2,மலை | குன்று,,\n3,கடல் ஆழி,,yes", () => {
     expect run_command("winners s")
       == CommandResult { stdout: "subscriber,name,score,prize\nS1,மீனா,5,600\nS2,கயல்,3,400\n" }
   })
@@ -358,7 +384,7 @@ test "a right answer with an emoji is paid as one with a full stop is" with scen
     S3,அன்பு,4,200
 
     """
-  with_contest(two_clues, entries, () => {
+  with_contest(entries, () => {
     expect run_command("winners s") == CommandResult { stdout: expected }
   })
 }
@@ -402,7 +428,7 @@ test "symbols alone are blank, and don't make another wrong answer" with scenari
     1          0      0  தமிழ்: none
 
     """
-  with_contest(two_clues, entries, () => {
+  with_contest(entries, () => {
     expect run_command("report s") == CommandResult { stdout: expected }
   })
 }
@@ -417,14 +443,11 @@ test "entries over the limit are listed by the lines where they begin" with scen
     "S2,தமில்,",
     "s-1,தமிழ்,மலை",
   ]
-  listed = "{uncounted_headings}5,S2,,2,over the limit\n6,S1,,5,over the limit\n"
-  with_contest(two_clues, entries, () => {
-    // There's no roll, so the date is ignored.
-    write_file(
-      "s/contests.csv",
-      "contest,fund,shares,entry_limit,date\nw1,1000,60 40,1,next Friday",
-    )
-    expect run_command("uncounted s") == CommandResult { stdout: listed }
+  expected = "{uncounted_headings}5,S2,,2,over the limit\n6,S1,,5,over the limit\n"
+
+  // There's no roll, so the date is ignored.
+  with_contest(entries, listed: "{dated_headings}\nw1,1000,60 40,1,next Friday", () => {
+    expect run_command("uncounted s") == CommandResult { stdout: expected }
 
     write_file("s/w1/entries.csv", "subscriber,1,2\nS1,,\n\nS1,\"தமிழ்\n\",\n")
     expect run_command("uncounted s").stdout == "{uncounted_headings}4,S1,,3,over the limit\n"
@@ -446,16 +469,13 @@ test "an uncounted entry's name can't run as a formula, control the terminal or 
     ("=A1\u{1b}[2J", "\"3\",\"S1\",\"'=A1\u{fffd}[2J\",\"0\",\"over the limit\""),
     ("\"x\"\"\n9,y\"", "3,S1,\"x\"\"\u{fffd}9,y\",0,over the limit"),
   )
-  with_contest(two_clues, ["subscriber,name,1,2", "S1,,,", "S1,{typed},,"], () => {
+  with_contest(["subscriber,name,1,2", "S1,,,", "S1,{typed},,"], () => {
     expect run_command("uncounted s").stdout == "{uncounted_headings}{printed}\n"
   })
 }
 
-const dated_headings = "contest,fund,shares,entry_limit,date"
-const roll_headings = "subscriber,name,from,until"
-
 // One contest, whose readers made up numbers, mistyped them and left them out.
-fn with_made_up_numbers(scene: fn()) {
+fn with_made_up_numbers(listed: Str = dated_contest, scene: fn()) {
   subscribed = """
     {roll_headings}
     S1,மீனா,,
@@ -477,11 +497,7 @@ fn with_made_up_numbers(scene: fn()) {
     "S2,Kayal,தமிழ்,மலை",
     "S1,M,தமிழ்,மலை",
   ]
-  with_contest(two_clues, entries, () => {
-    write_file("s/contests.csv", "{dated_headings}\nw1,1000,60 40,1,2027-01-08\n")
-    write_file("s/subscribers.csv", subscribed)
-    scene()
-  })
+  with_contest(entries, listed: listed, roll: subscribed, scene)
 }
 
 // Two contests. S1's subscription has a gap at the second, and S2's is for just that day.
@@ -513,13 +529,13 @@ fn with_lapsed_subscriber(scene: fn()) {
 
     """
   listed = "{dated_headings}\nw1,1001,60 40,1,2027-01-08\nw2,1000,60 40,1,2027-01-15\n"
-  first_key = "clue,answers,spellings,withdrawn\n{two_clues}\n"
+  first_key = "{key_headings}\n{two_clues}\n"
   files: List<(Str, Str)> = [
     ("s/contests.csv", listed),
     ("s/subscribers.csv", subscribed),
     ("s/w1/key.csv", first_key),
     ("s/w1/entries.csv", first),
-    ("s/w2/key.csv", "clue,answers,spellings,withdrawn\n1,தோசை,,\n2,பொங்கல்,,\n3,கடல்,,yes\n"),
+    ("s/w2/key.csv", "{key_headings}\n1,தோசை,,\n2,பொங்கல்,,\n3,கடல்,,yes\n"),
     ("s/w2/entries.csv", second),
   ]
   with_files(files, scene)
@@ -541,11 +557,11 @@ test "a mistake in the roll stops the run" with scenarios {
 }
 
 test "with a roll, a contest with no date stops the run, even if it's a later one" with scenarios {
-  with_made_up_numbers(() => {
-    write_file("s/contests.csv", "contest,fund,shares,entry_limit\nw1,1000,60 40,1\n")
+  with_made_up_numbers(listed: one_contest, () => {
     expect_every_command_to_stop("s/contests.csv:1: no column is headed \"date\"")
+  })
 
-    write_file("s/contests.csv", "{dated_headings}\nw1,1,100,1,2027-01-08\nw2,1,100,1,\n")
+  with_made_up_numbers(listed: "{dated_headings}\nw1,1,100,1,2027-01-08\nw2,1,100,1,\n", () => {
     expect run_command("report s --contest w1")
       == refused("s/contests.csv:3: with a roll, every contest needs a date")
   })
@@ -672,8 +688,6 @@ test "marks doesn't take the entries with no number for one subscriber's" with s
   })
 }
 
-const rounded_headings = "contest,fund,shares,entry_limit,round_to"
-
 // Two contests, of which only the first is paid in tens.
 fn with_round_prizes(scene: fn()) {
   first = """
@@ -695,7 +709,7 @@ fn with_round_prizes(scene: fn()) {
     S5,யாழினி,தமிழ்,மழை
     """
   listed = "{rounded_headings}\nw1,1000,50 30 20,1,10\nw2,1001,60 40,1,\n"
-  key = "clue,answers,spellings,withdrawn\n{two_clues}\n"
+  key = "{key_headings}\n{two_clues}\n"
   files: List<(Str, Str)> = [
     ("s/contests.csv", listed),
     ("s/w1/key.csv", key),
@@ -799,8 +813,7 @@ test "one tier may be rounded up past its share, and another down" with scenario
     S8,வள்ளி,4,30
 
     """
-  with_contest(two_clues, [entries], () => {
-    write_file("s/contests.csv", "{rounded_headings}\nw1,425,60 40,1,10\n")
+  with_contest([entries], listed: "{rounded_headings}\nw1,425,60 40,1,10\n", () => {
     expect run_command("winners s") == CommandResult { stdout: expected }
   })
 }
@@ -842,8 +855,7 @@ test "a tier that rounds to nothing is in the report, but not among the winners"
     1          0      0  தமிழ்: none
 
     """
-  with_contest(two_clues, [entries], () => {
-    write_file("s/contests.csv", "{rounded_headings}\nw1,400,80 20,1,100\n")
+  with_contest([entries], listed: "{rounded_headings}\nw1,400,80 20,1,100\n", () => {
     expect run_command("report s") == CommandResult { stdout: expected }
     expect run_command("winners s")
       == CommandResult { stdout: "subscriber,name,score,prize\nS2,கயல்,5,300\n" }
@@ -865,36 +877,33 @@ test "prizes are rounded in a season that has a roll" with scenarios {
     S4,அன்பு,5,110
 
     """
-  with_contest(two_clues, [entries], () => {
-    write_file(
-      "s/contests.csv",
-      "contest,Round_To,fund,shares,entry_limit,date\nw1,5,338,100,1,2027-01-08\n",
-    )
-    write_file("s/subscribers.csv", "subscriber,from,until\nS1,,\nS2,,2027-01-07\nS3,,\nS4,,\n")
+  listed = "contest,Round_To,fund,shares,entry_limit,date\nw1,5,338,100,1,2027-01-08\n"
+  subscribed = "subscriber,from,until\nS1,,\nS2,,2027-01-07\nS3,,\nS4,,\n"
+  with_contest([entries], listed: listed, roll: subscribed, () => {
     expect run_command("winners s") == CommandResult { stdout: expected }
   })
 }
 
 test "rounding doesn't pay out more than the fund" with scenarios {
   entries = List.filled_by(6, at => "S{at},தமிழ்,மலை").join("\n")
-  with_contest(two_clues, ["subscriber,1,2", entries], () => {
-    write_file("s/contests.csv", "{rounded_headings}\nw1,1000,100,1,10\n")
-    printed = run_command("report s").stdout
-    expect printed.contains("6  ₹160   ₹960\n") and printed.contains("Carried over        ₹40\n")
-  })
+  with_contest(
+    ["subscriber,1,2", entries],
+    listed: "{rounded_headings}\nw1,1000,100,1,10\n",
+    () => {
+      printed = run_command("report s").stdout
+      expect printed.contains("6  ₹160   ₹960\n") and printed.contains("Carried over        ₹40\n")
+    },
+  )
 }
 
 test "a wrong round_to stops the run, even in a later contest" with scenarios {
   message = "s/contests.csv:3: round_to must be whole rupees, 1 or more, such as 10"
-  with_contest(two_clues, ["subscriber,name,1,2", "S1,மீனா,தமிழ்,மலை"], () => {
-    write_file("s/contests.csv", "{rounded_headings}\nw1,1000,100,1,10\nw2,1000,100,1,0\n")
+  listed = "{rounded_headings}\nw1,1000,100,1,10\nw2,1000,100,1,0\n"
+  with_contest(["subscriber,name,1,2", "S1,மீனா,தமிழ்,மலை"], listed: listed, () => {
     expect_every_command_to_stop(message)
     expect run_command("winners s --contest w1") == refused(message)
   })
 }
-
-const two_entries = ["subscriber,name,1,2", "S1,a,தமிழ்,மழை", "S2,b,தமிழ்,மலை"]
-const two_winners = "subscriber,name,score,prize\nS2,b,5,600\nS1,a,4,400\n"
 
 fn unlisted(name: Str) -> Text {
   "contests.csv doesn't list any contest for the entries in s/{name}, "
@@ -902,8 +911,8 @@ fn unlisted(name: Str) -> Text {
 }
 
 test "last week's winners aren't paid again when this week isn't listed" with scenarios {
-  with_contest(two_clues, two_entries, () => {
-    write_file("s/week-2/key.csv", "clue,answers,spellings,withdrawn\n{two_clues}\n")
+  with_contest(two_entries, () => {
+    write_file("s/week-2/key.csv", "{key_headings}\n{two_clues}\n")
     write_file("s/week-2/entries.csv", "subscriber,name,1,2\nS9,z,தமிழ்,மலை\n")
     expect_every_command_to_stop(unlisted("week-2"))
     expect run_command("winners s --contest w1") == CommandResult { stdout: two_winners }
@@ -915,12 +924,15 @@ test "without --contest, there are results exactly when every folder of entries 
   // These are in sorted order, on both sides of w1.
   names = [".old", "w10", "வாரம் 2"]
   states = names.map(_ => each("listed", "unlisted", "no entries", "a file"))
-  with_contest(two_clues, two_entries, () => {
-    var rows = ""
+  var rows = ""
+  for at, name in reverse names {
+    if states[at] == "listed" { rows.add("{name},0,100,1\n") }
+  }
+
+  with_contest(two_entries, listed: "{contest_headings}\n{rows}w1,1000,60 40,1\n", () => {
     for at, name in reverse names {
       match states[at] {
         "listed" => {
-          rows.add("{name},0,100,1\n")
           write_file("s/{name}/key.csv", key_1)
           write_file("s/{name}/entries.csv", entries_1)
         }
@@ -934,7 +946,6 @@ test "without --contest, there are results exactly when every folder of entries 
     }
 
     write_file("s/entries.csv", entries_1)
-    write_file("s/contests.csv", "contest,fund,shares,entry_limit\n{rows}w1,1000,60 40,1\n")
     expect run_command("winners s --contest w1") == CommandResult { stdout: two_winners }
     if states.find("unlisted") is some(first) {
       expect_every_command_to_stop(unlisted(names[first]))
@@ -954,7 +965,7 @@ test "a folder counts as listed exactly when --contest takes its name" with scen
     ("w க\u{bcb}", false),
   )
   files = [
-    ("s/contests.csv", "contest,fund,shares,entry_limit\n{listed},1000,100,1\n"),
+    ("s/contests.csv", "{contest_headings}\n{listed},1000,100,1\n"),
     ("s/{listed}/key.csv", key_1),
     ("s/{listed}/entries.csv", entries_1),
     ("s/{name}/entries.csv", entries_2),
@@ -971,13 +982,9 @@ const other_headings =
 
 test "a second batch with its columns in another order stops the run" with scenarios {
   entries = ["subscriber,name,1,2", "S1,a,தமிழ்,மழை", "Subscriber,name,2,1", "S2,b,மலை,தமிழ்"]
-  with_contest(two_clues, entries, () => {
-    expect_every_command_to_stop("s/w1/entries.csv:3: {other_headings}")
-
-    write_file("s/contests.csv", "{dated_headings}\nw1,1000,60 40,1,2027-01-08\n")
-    write_file("s/subscribers.csv", "{roll_headings}\nS1,,,\nS2,,,\n")
-    expect_every_command_to_stop("s/w1/entries.csv:3: {other_headings}")
-  })
+  message = "s/w1/entries.csv:3: {other_headings}"
+  with_contest(entries, () => expect_every_command_to_stop(message))
+  with_roll("S1,,,\nS2,,,", entries, () => expect_every_command_to_stop(message))
 }
 
 const zero_byte =
@@ -986,12 +993,11 @@ const zero_byte =
 test "zero bytes that a crash left stop the run" with scenarios {
   (name, kept, zeros, line) = each(
     ("w1/entries.csv", "subscriber,name,1,2\nS1,a,தமிழ்,மழை", 32, 2),
-    ("w1/key.csv", "clue,answers,spellings,withdrawn\n1,தமிழ்,,\n2,மலை|குன்று,,", 4, 3),
+    ("w1/key.csv", "{key_headings}\n1,தமிழ்,,\n2,மலை|குன்று,,", 4, 3),
     ("subscribers.csv", "subscriber,from,until,name\nS1,,,a", 8, 2),
     ("contests.csv", "contest,fund,shares,entry_limit,date\nw1,1000,60 40,1,2027-", 33, 2),
   )
-  with_contest(two_clues, two_entries, () => {
-    write_file("s/contests.csv", "{dated_headings}\nw1,1000,60 40,1,2027-01-08\n")
+  with_contest(two_entries, listed: dated_contest, () => {
     write_file("s/{name}", kept + "\u{0}".repeat(zeros))
     expect_every_command_to_stop("s/{name}:{line}: {zero_byte}")
   })
@@ -1005,14 +1011,14 @@ const files_by_row: List<(Text, List<Text>)> = [
     ["{dated_headings},x\n", "w0,0,100,1,2027-01-01,\n", "w1,1000,60 40,1,2027-01-08,"],
   ),
   ("s/subscribers.csv", ["\u{feff}{roll_headings}\r\n", "S1,a,,\r\n", "\r\n", "S2,b,,\r\n"]),
-  ("s/w0/key.csv", ["clue,answers,spellings,withdrawn\n", "1,\"பூ|\nமலர்\",,\n", "2,ஆ,,yes\n"]),
+  ("s/w0/key.csv", ["{key_headings}\n", "1,\"பூ|\nமலர்\",,\n", "2,ஆ,,yes\n"]),
   ("s/w0/entries.csv", ["subscriber,1,2,\"a\nb\"\n", ",,\n", "S1,பூ,ஆ,\"\"\"\n\n\"\n", "S2,,,\n"]),
 ]
 
 test "zeros anywhere in any file stop the run, at the line where their row begins" with scenarios {
   (path, rows) = each(files_by_row)
   is_to_the_end = each(false, true)
-  with_contest(two_clues, two_entries, () => {
+  with_contest(two_entries, () => {
     for (name, whole) in files_by_row { write_file(name, whole.join("")) }
     expect run_command("winners s") == CommandResult { stdout: two_winners }
 
@@ -1033,22 +1039,27 @@ test "zeros anywhere in any file stop the run, at the line where their row begin
 
 test "no other control character stops the run, nor a zero byte in a file that isn't read"
     with scenarios {
-  with_contest(two_clues, two_entries, () => {
+  with_contest(two_entries, () => {
     write_file("s/w1/entries.xls", [0])
     for char in chars_where(other => unicode.category(other) is :control and other != '\u{0}') {
       write_file("s/w1/entries.csv", two_entries.join("\n").replace("மலை", "\"மலை{char}\""))
       expect run_command("winners s") == CommandResult { stdout: two_winners }
     }
-
-    write_file("s/contests.csv", "{rounded_headings}\nw1,1000,60 40,1,\nw2,1000,100,1,\n")
-    write_file("s/w2/entries.csv", [0])
-    expect run_command("winners s --contest w1") == CommandResult { stdout: two_winners }
   })
+
+  with_contest(
+    two_entries,
+    listed: "{rounded_headings}\nw1,1000,60 40,1,\nw2,1000,100,1,\n",
+    () => {
+      write_file("s/w2/entries.csv", [0])
+      expect run_command("winners s --contest w1") == CommandResult { stdout: two_winners }
+    },
+  )
 }
 
 test "a file in UTF-16 is refused for that, and not for its zero bytes" with scenarios {
   saved: [u8; 4] = each([0xff, 0xfe, 's', 0], [0xfe, 0xff, 0, 's'])
-  with_contest(two_clues, two_entries, () => {
+  with_contest(two_entries, () => {
     write_file("s/w1/entries.csv", saved)
     expect run_command("winners s") == refused("s/w1/entries.csv: it isn't UTF-8 text")
   })
@@ -1068,7 +1079,7 @@ test "a symbol in a number doesn't get around the entry limit" with scenarios {
     12E3,d,தமிழ்,மழை
     """
   paid = "subscriber,name,score,prize\n101,b,5,300\nS1,a,5,300\n12-3,c,4,200\n12E3,d,4,200\n"
-  with_contest(two_clues, [entries], () => {
+  with_contest([entries], () => {
     expect run_command("winners s") == CommandResult { stdout: paid }
 
     write_file("s/w1/entries.csv", "subscriber,name,1,2\n´,a,தமிழ்,மலை\n")
@@ -1077,9 +1088,7 @@ test "a symbol in a number doesn't get around the entry limit" with scenarios {
 }
 
 test "a symbol in a number doesn't part an entry from the roll, or from marks" with scenarios {
-  with_contest(two_clues, ["subscriber,1,2", "S1´,தமிழ்,மழை", "S2,தமிழ்,மலை", "´,,"], () => {
-    write_file("s/contests.csv", "{dated_headings}\nw1,1000,60 40,1,2027-01-08\n")
-    write_file("s/subscribers.csv", "{roll_headings}\nS1,a,,\n₨S2,b,,\n")
+  with_roll("S1,a,,\n₨S2,b,,", ["subscriber,1,2", "S1´,தமிழ்,மழை", "S2,தமிழ்,மலை", "´,,"], () => {
     expect run_command("winners s") == CommandResult { stdout: two_winners }
     expect run_command("uncounted s").stdout == "{uncounted_headings}4,,,0,no number\n"
     expect run_command("marks s S1™").stdout.contains("Subscriber  S1\nScore       4\n")
@@ -1091,12 +1100,11 @@ test "a rounded number stops the run, even with a comma or something beside it" 
   entries = ["subscriber,name,1,2", "\"_\",a,தமிழ்,மழை", "\"_\",b,தமிழ்,மலை"].join("\n")
   escaped = typed.replace("\u{200e}", `\xe2\x80\x8e`)
   said = "a spreadsheet has rounded the subscriber number to {escaped}"
-  with_contest(two_clues, [entries.replace("_", typed)], () => {
+  with_contest([entries.replace("_", typed)], () => {
     expect_every_command_to_stop("s/w1/entries.csv:2: {said}")
+  })
 
-    write_file("s/w1/entries.csv", two_entries.join("\n"))
-    write_file("s/contests.csv", "{dated_headings}\nw1,1000,60 40,1,2027-01-08\n")
-    write_file("s/subscribers.csv", "{roll_headings}\nS1,a,,\n\"{typed}\",b,,\n")
+  with_roll("S1,a,,\n\"{typed}\",b,,", two_entries, () => {
     expect_every_command_to_stop("s/subscribers.csv:3: {said}")
   })
 }
