@@ -2,6 +2,7 @@
 import unicode
 import server/scenarios { CommandResult, run_command, write_file }
 import ./samples { alphabet, chars_where }
+import ./end_to_end/subscriber_roll { with_lapsed_subscriber, with_made_up_numbers }
 
 const contests: Str = embed "../example/contests.csv"
 const key_1: Str = embed "../example/week-1/key.csv"
@@ -10,7 +11,7 @@ const key_2: Str = embed "../example/week-2/key.csv"
 const entries_2: Str = embed "../example/week-2/entries.csv"
 const example_report: Str = embed "../test/example-report.txt"
 
-fn with_files(files: [(Str, Str)], scene: fn()) {
+pub fn with_files(files: [(Str, Str)], scene: fn()) {
   scenarios.run(main, autostart: false, files: files.map(x => (x.0, x.1.bytes)), scene)
 }
 
@@ -26,22 +27,23 @@ fn with_example(scene: fn()) {
 }
 
 const contest_headings = "contest,fund,shares,entry_limit"
-const dated_headings = "{contest_headings},date"
+pub const dated_headings = "{contest_headings},date"
 const rounded_headings = "{contest_headings},round_to"
-const key_headings = "clue,answers,spellings,withdrawn"
-const roll_headings = "subscriber,name,from,until"
+pub const key_headings = "clue,answers,spellings,withdrawn"
+pub const roll_headings = "subscriber,name,from,until"
+pub const uncounted_headings = "line,subscriber,name,score,reason\n"
 
 // These share 1,000 rupees 60 to 40, and allow one entry each.
 const one_contest = "{contest_headings}\nw1,1000,60 40,1\n"
-const dated_contest = "{dated_headings}\nw1,1000,60 40,1,2027-01-08\n"
+pub const dated_contest = "{dated_headings}\nw1,1000,60 40,1,2027-01-08\n"
 
-const two_clues = "1,தமிழ்,,\n2,மலை|குன்று,,"
+pub const two_clues = "1,தமிழ்,,\n2,மலை|குன்று,,"
 const two_entries = ["subscriber,name,1,2", "S1,a,தமிழ்,மழை", "S2,b,தமிழ்,மலை"]
-const two_winners = "subscriber,name,score,prize\nS2,b,5,600\nS1,a,4,400\n"
+pub const two_winners = "subscriber,name,score,prize\nS2,b,5,600\nS1,a,4,400\n"
 
 // A season with the one folder w1. `entries` are the lines of entries.csv and `clues` are the rows
 // of the key, while `listed` is all of contests.csv and `roll` is all of subscribers.csv.
-fn with_contest(
+pub fn with_contest(
   entries: [Str],
   clues: Str = two_clues,
   listed: Str = one_contest,
@@ -59,11 +61,11 @@ fn with_contest(
 }
 
 // The same, with a date for the contest and a roll that has these rows.
-fn with_roll(rows: Str, entries: [Str], scene: fn()) {
+pub fn with_roll(rows: Str, entries: [Str], scene: fn()) {
   with_contest(entries, listed: dated_contest, roll: "{roll_headings}\n{rows}\n", scene)
 }
 
-fn refused(message: Str) -> CommandResult {
+pub fn refused(message: Str) -> CommandResult {
   CommandResult { exit_code: 1, stderr: "puzzle: {message}\n" }
 }
 
@@ -433,8 +435,6 @@ test "symbols alone are blank, and don't make another wrong answer" with scenari
   })
 }
 
-const uncounted_headings = "line,subscriber,name,score,reason\n"
-
 test "entries over the limit are listed by the lines where they begin" with scenarios {
   entries = [
     "subscriber,1,2",
@@ -474,73 +474,6 @@ test "an uncounted entry's name can't run as a formula, control the terminal or 
   })
 }
 
-// One contest, whose readers made up numbers, mistyped them and left them out.
-fn with_made_up_numbers(listed: Str = dated_contest, scene: fn()) {
-  subscribed = """
-    {roll_headings}
-    S1,மீனா,,
-    001001,,2026-04-01,2027-03-31
-    s-2,கயல்,2027-01-09,
-    S1,,2020-01-01,2020-12-31
-
-    """
-  entries = [
-    "subscriber,name,1,2",
-    "S01,Meena,தமிழ்,மலை",
-    "s-1,Meena,தமிழ்,மழை",
-    "S001,Meena,தமிழ்,குன்று",
-    "",
-    "\"1,001\",முருகன்,தமிழ்,மலை",
-    "௧௦௦௧,முருகன்,தமில்,மழை",
-    "subscriber,name,1,2",
-    ",\"Devi, R\",தமிழ்,மாலை",
-    "S2,Kayal,தமிழ்,மலை",
-    "S1,M,தமிழ்,மலை",
-  ]
-  with_contest(entries, listed: listed, roll: subscribed, scene)
-}
-
-// Two contests. S1's subscription has a gap at the second, and S2's is for just that day.
-fn with_lapsed_subscriber(scene: fn()) {
-  subscribed = """
-    {roll_headings}
-    S1,மீனா,2027-01-16,
-    S1,மீனாட்சி,,2027-01-08
-    S2,கயல்,2027-01-15,2027-01-15
-    S3,,,
-    S4,அன்பு,,
-
-    """
-  first = """
-    subscriber,name,1,2
-    S1,Meena,தமிழ்,மலை
-    S2,Kayal,தமிழ்,மலை
-    S3,முருகன்,தமிழ்,மழை
-
-    """
-  second = """
-    subscriber,name,1,2,3
-    S1,Meena,தொசை,பொங்கல்,கடல்
-    S2,Kayal,தோசை,போங்கல்,ஆழி
-    S1,Meena,தோசை,பொங்கல்,கடல்
-    S3,,ஆசை,போங்கல்,கடல்
-    S9,Raja,தொசை,,
-    S3,,தோசை,பொங்கல்,
-
-    """
-  listed = "{dated_headings}\nw1,1001,60 40,1,2027-01-08\nw2,1000,60 40,1,2027-01-15\n"
-  first_key = "{key_headings}\n{two_clues}\n"
-  files: List<(Str, Str)> = [
-    ("s/contests.csv", listed),
-    ("s/subscribers.csv", subscribed),
-    ("s/w1/key.csv", first_key),
-    ("s/w1/entries.csv", first),
-    ("s/w2/key.csv", "{key_headings}\n1,தோசை,,\n2,பொங்கல்,,\n3,கடல்,,yes\n"),
-    ("s/w2/entries.csv", second),
-  ]
-  with_files(files, scene)
-}
-
 test "a mistake in the roll stops the run" with scenarios {
   with_lapsed_subscriber(() => {
     write_file("s/subscribers.csv", "{roll_headings}\nS1,மீனா,,2028-02-29\nS2,கயல்,,2027-02-29\n")
@@ -567,24 +500,6 @@ test "with a roll, a contest with no date stops the run, even if it's a later on
   })
 }
 
-test "with a roll, the entries that it sets aside are listed among those over the limit"
-    with scenarios {
-  expected = """
-    line,subscriber,name,score,reason
-    2,S01,Meena,5,not on the roll
-    4,S001,Meena,5,not on the roll
-    6,1-001,முருகன்,5,not on the roll
-    8,SUBSCRIBER,name,0,not on the roll
-    9,,"Devi, R",4,no number
-    10,S2,Kayal,5,not subscribed
-    11,S1,M,5,over the limit
-
-    """
-  with_made_up_numbers(() => {
-    expect run_command("uncounted s") == CommandResult { stdout: expected }
-  })
-}
-
 test "damage stops the run even in an entry that would be set aside" with scenarios {
   (row, said) = each(
     ("9.19877E+11,Raja,தமிழ்,மலை", "a spreadsheet has rounded the subscriber number to 9.19877E+11"),
@@ -595,96 +510,6 @@ test "damage stops the run even in an entry that would be set aside" with scenar
   with_made_up_numbers(() => {
     write_file("s/w1/entries.csv", "subscriber,name,1,2\nS1,Meena,தமிழ்,மலை\n{row}\n")
     expect_every_command_to_stop("s/w1/entries.csv:3: {said}")
-  })
-}
-
-test "made-up numbers win nothing, and cheques go to the names on the roll" with scenarios {
-  with_made_up_numbers(() => {
-    expect run_command("winners s")
-      == CommandResult { stdout: "subscriber,name,score,prize\nS1,மீனா,4,600\n1001,முருகன்,3,400\n" }
-  })
-}
-
-test "the roll's last name for a number is used, or else the one that was typed" with scenarios {
-  names = List.filled_by(3, _ => each("", "\u{200c}", "மீனா", "கயல்"))
-  expected = names.last_where(name => name is "மீனா" | "கயல்") else "Meena"
-  with_made_up_numbers(() => {
-    // Only the first row's period includes the contest.
-    rows = "S1,{names[0]},,\ns-1,{names[1]},2030-01-01,\nS௧,{names[2]},,2020-01-01"
-    write_file("s/subscribers.csv", "{roll_headings}\n{rows}\nS3,அன்பு,,\n")
-    expect run_command("winners s").stdout.lines()[1..] == ["S1,{expected},4,600"]
-    expect run_command("report s").stdout.contains("S1          {expected}\n")
-  })
-}
-
-test "the report counts what was set aside, and a lapsed subscriber keeps their earlier results"
-    with scenarios {
-  expected = """
-    Contest          w2
-    Subscribers      2
-    Entries          2 counted, 1 over the limit of 1 each
-    Set aside        3 (best score 6)
-    Full marks       6
-    Withdrawn clues  3
-
-    PRIZES
-    Tier  Share  Score  Winners  Each  Total
-       1    60%      5        1  ₹600   ₹600
-       2    40%      4        1  ₹400   ₹400
-
-    Brought forward      ₹1
-    Added            ₹1,000
-    Fund             ₹1,001
-    Prizes           ₹1,000
-    Carried over         ₹1
-
-    SEASON STANDINGS after 2 contests
-    Rank  Score  Contests   Won  Subscriber  Name
-       1      8         2  ₹800  S3          முருகன்
-       2      5         1  ₹600  S1          மீனாட்சி
-       2      5         1  ₹600  S2          கயல்
-
-    CLUES THAT FOOLED MOST PEOPLE
-    Clue  Fooled  Blank  Answer: commonest wrong answers
-    2          2      0  பொங்கல்: போங்கல் (2)
-    1          1      0  தோசை: ஆசை (1)
-
-    """
-  with_lapsed_subscriber(() => {
-    expect run_command("report s") == CommandResult { stdout: expected }
-  })
-}
-
-test "the report says none only if nothing was set aside" with scenarios {
-  (row, said) = each(("S1,,தமிழ்,", "none"), (",Devi,,", "1 (best score 0)"))
-  with_made_up_numbers(() => {
-    write_file("s/w1/entries.csv", "subscriber,name,1,2\nS1,,,\n{row}\n")
-    expect run_command("report s").stdout.lines()[3] == "Set aside        {said}"
-  })
-}
-
-test "marks says why each of a number's entries was set aside" with scenarios {
-  lapsed = """
-    Contest     w2
-    Subscriber  S1
-
-    The entry on line 2 is set aside: not subscribed
-
-    The entry on line 4 is set aside: not subscribed
-
-    """
-  with_lapsed_subscriber(() => {
-    expect run_command("marks s s-1") == CommandResult { stdout: lapsed }
-    expect run_command("marks s S9").stdout
-      == "Contest     w2\nSubscriber  S9\n\nThe entry on line 6 is set aside: not on the roll\n"
-    expect run_command("marks s S1 --contest w1").stdout.contains("Prize       ₹600\n")
-    expect run_command("marks s S4") == refused("S4 has no entry in w2")
-  })
-}
-
-test "marks doesn't take the entries with no number for one subscriber's" with scenarios {
-  with_made_up_numbers(() => {
-    expect run_command("marks s /") == refused("/ has no entry in w1")
   })
 }
 
@@ -1084,14 +909,6 @@ test "a symbol in a number doesn't get around the entry limit" with scenarios {
 
     write_file("s/w1/entries.csv", "subscriber,name,1,2\n´,a,தமிழ்,மலை\n")
     expect_every_command_to_stop("s/w1/entries.csv:2: the entry has no subscriber")
-  })
-}
-
-test "a symbol in a number doesn't part an entry from the roll, or from marks" with scenarios {
-  with_roll("S1,a,,\n₨S2,b,,", ["subscriber,1,2", "S1´,தமிழ்,மழை", "S2,தமிழ்,மலை", "´,,"], () => {
-    expect run_command("winners s") == CommandResult { stdout: two_winners }
-    expect run_command("uncounted s").stdout == "{uncounted_headings}4,,,0,no number\n"
-    expect run_command("marks s S1™").stdout.contains("Subscriber  S1\nScore       4\n")
   })
 }
 
