@@ -1,5 +1,5 @@
 import unicode
-import ./samples { alphabet, chars_where, invisible_chars, symbols }
+import ./samples { alphabet, chars_where, invisible_chars, punctuation_and_symbols, symbols }
 import ./sheet { Problem }
 
 fn contests(rows: Str) -> List<Terms> {
@@ -303,7 +303,7 @@ test "nothing invisible inside a rounded number hides it, nor any symbol around 
     expect is_refused_as_rounded("_9.2_e_+_11_".replace("_", "{char}"))
   }
 
-  for char in chars_where(other => unicode.category(other).label[0] is 'P' | 'S' and other != '"') {
+  for char in punctuation_and_symbols().filter(other => other != '"') {
     expect is_refused_as_rounded("_9_2E+11_".replace("_", "{char}"))
   }
 }

@@ -1,7 +1,6 @@
 import time { Date }
 import ./roll { Period, Roll }
-
-fn subscriber(typed: Str) -> Subscriber { Subscriber.read(typed) else panic("it isn't blank") }
+import ./samples { subscriber }
 
 test "each subscriber's earliest entries count" {
   var mailbag = Mailbag(2)

@@ -1,10 +1,12 @@
-// Builds contests and letters for the other tests.
+// Builds subscribers, contests, letters and symbols for the other tests.
 import unicode
 import ./contest { Contest }
 import ./mailbag { Entry, Mailbag }
 import ./marking { Clue, Solution }
 import ./subscribers { Subscriber }
 import ./tamil { Word }
+
+pub fn subscriber(typed: Str) -> Subscriber { Subscriber.read(typed) else panic("it isn't blank") }
 
 // A contest that adds 1,000 rupees, shares them 60 to 40 and allows two entries each. `key` has a
 // word for each clue, or "-" for a withdrawn one. An entry is a subscriber and then their answers.
@@ -19,7 +21,7 @@ pub fn sample_contest(key: Str, entries: [Str]) -> Contest {
 
   for line, entry in entries {
     words = entry.words().list()
-    sender = Subscriber.read(words[0]) else panic("an entry begins with its sender")
+    sender = subscriber(words[0])
     mail.add(sender, Entry { line, name: "", answers: words[1..].map(word => Word(word)) })
   }
 
@@ -67,3 +69,27 @@ pub fn symbols() -> List<Char> {
     unicode.category(char).label is "Sm" | "Sc" | "Sk" | "So" and char is not '\u{b80}'..='\u{bff}'
   })
 }
+
+// The Tamil block's are among these.
+pub fn punctuation_and_symbols() -> List<Char> {
+  chars_where(char => unicode.category(char).label[0] is 'P' | 'S')
+}
+
+pub fn whole_and_decomposed(chars: [Char]) -> Set<Text> {
+  Set.of(chars.map(char => "{char}") + chars.map(char => unicode.nfd("{char}")))
+}
+
+// For tests that are too slow to try every symbol. Most of these can take a mark, or decompose.
+pub const awkward_symbols: List<Text> = [
+  "`",
+  "~",
+  "=",
+  "≠",
+  "¨",
+  "\u{385}",
+  "\u{2adc}",
+  "\u{1d160}",
+  "№",
+  "\u{2800}",
+  "🙏",
+]

@@ -1,5 +1,5 @@
 import ./mailbag
-import ./samples { sample_contest }
+import ./samples { sample_contest, subscriber }
 
 test "what one contest doesn't pay joins the next one's fund" {
   var season = Season()
@@ -37,9 +37,8 @@ test "the standings use the latest contest that gives a name, and its first coun
   var season = Season()
   for names in [["old", "", ""], ["first", "second", ""], ["", "", "over the limit"]] {
     var week = sample_contest("", [])
-    sender = Subscriber.read("a") else panic("it isn't blank")
     for line, name in names {
-      week.mail.add(sender, mailbag.Entry { line, name, answers: [] })
+      week.mail.add(subscriber("a"), mailbag.Entry { line, name, answers: [] })
     }
 
     season.play(week)

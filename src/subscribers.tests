@@ -1,6 +1,7 @@
-import ./samples { alphabet, chars_where, invisible_chars }
-
-fn subscriber(typed: Str) -> Subscriber { Subscriber.read(typed) else panic("it isn't blank") }
+import ./samples {
+  alphabet, awkward_symbols, invisible_chars, punctuation_and_symbols, subscriber,
+  whole_and_decomposed,
+}
 
 test "a subscriber is the same however their number is typed" {
   expect subscriber(each("MD107", " md-107 ", "MD ௧௦௭", "M\u{200b}D/107", "ＭＤ107")).number
@@ -19,12 +20,6 @@ test "every encoding of every letter makes the same number, whatever is ignored 
   }
 }
 
-// Each punctuation mark and symbol, whole and decomposed.
-fn stored_symbols() -> Set<Text> {
-  symbols = chars_where(char => unicode.category(char).label[0] is 'P' | 'S')
-  Set.of(symbols.map(char => "{char}") + symbols.map(char => unicode.nfd("{char}")))
-}
-
 test "every punctuation mark and symbol acts as a backtick does, however it's stored" {
   (shape, number) = each(
     ("_S_1_", "S1"),
@@ -35,7 +30,7 @@ test "every punctuation mark and symbol acts as a backtick does, however it's st
     ("S1_\u{323}", "S1\u{323}"),
     ("_", "no number"),
   )
-  for symbol in stored_symbols() {
+  for symbol in whole_and_decomposed(punctuation_and_symbols()) {
     sender = Subscriber.read(shape.replace("_", symbol))
     expect (symbol, sender?.number else "no number") == (symbol, number)
   }
@@ -43,14 +38,14 @@ test "every punctuation mark and symbol acts as a backtick does, however it's st
 
 test "no symbol before or after a number changes it, even if it could take the number's marks" {
   typed = each("\u{338}S1", "\u{344}1", "\u{323}\u{301}S", "௹ \u{338}1", "\u{1d165}", "S1\u{338}")
-  for symbol in stored_symbols() {
+  for symbol in whole_and_decomposed(punctuation_and_symbols()) {
     expect (symbol, Subscriber.read(symbol + typed)) == (symbol, Subscriber.read(typed))
     expect (symbol, Subscriber.read(typed + symbol)) == (symbol, Subscriber.read(typed))
   }
 }
 
 test "no symbol before or after any text makes another subscriber" (typed: Text) {
-  for symbol in ["`", "=", "≠", "¨", "\u{385}", "\u{2adc}", "\u{1d160}", "№", "௹", "\u{2800}"] {
+  for symbol in awkward_symbols + ["௹"] {
     expect Subscriber.read(symbol + typed) == Subscriber.read(typed)
     expect Subscriber.read(typed + symbol) == Subscriber.read(typed)
   }

@@ -1,4 +1,6 @@
-import ./samples { alphabet, chars_where, invisible_chars, symbols }
+import ./samples {
+  alphabet, awkward_symbols, chars_where, invisible_chars, symbols, whole_and_decomposed,
+}
 
 fn spelled_out(typed: Str) -> Text { Word(typed).text(between: " ") }
 
@@ -96,16 +98,14 @@ test "a word's text reads back as the same word" (typed: Text) {
 test "no symbol before or after an answer changes it, however it's stored" {
   // The last ones begin with a mark that the symbol could take for its own, or be sorted around.
   typed = each("", "மலை", "கடல்", "ma", "\u{bc6}கா", "\u{338}மலை", ". \u{301}பூ", "\u{bcd}\u{301}க")
-  for symbol in symbols() {
-    for stored in ["{symbol}", unicode.nfd("{symbol}")] {
-      expect (symbol, Word(stored + typed)) == (symbol, Word(typed))
-      expect (symbol, Word(typed + stored)) == (symbol, Word(typed))
-    }
+  for symbol in whole_and_decomposed(symbols()) {
+    expect (symbol, Word(symbol + typed)) == (symbol, Word(typed))
+    expect (symbol, Word(typed + symbol)) == (symbol, Word(typed))
   }
 }
 
 test "no symbol before or after any text changes it" (typed: Text) {
-  for symbol in ["~", "=", "≠", "¨", "\u{385}", "\u{2adc}", "\u{1d160}", "🙏"] {
+  for symbol in awkward_symbols {
     expect Word(symbol + typed) == Word(typed) and Word(typed + symbol) == Word(typed)
   }
 }

@@ -1,8 +1,7 @@
 import ./contest { Contest }
 import ./mailbag { Entry }
 import ./prizes { Rupees }
-import ./samples { sample_contest }
-import ./subscribers { Subscriber }
+import ./samples { sample_contest, subscriber }
 import ./tamil { Word }
 
 test "a prize of one rupee is listed, and one that rounds down to nothing isn't" {
@@ -20,7 +19,7 @@ test "a contest that nobody wins has only the headings" {
 fn expect_list_to_add_up(added: Rupees, names: [Text]) {
   var week = Contest { ..sample_contest("கடல்", []), added }
   for line, name in names {
-    sender = Subscriber.read("{line}x{name}") else panic("it isn't blank")
+    sender = subscriber("{line}x{name}")
     week.mail.add(sender, Entry { line, name, answers: [Word(["கடல்", "கடன்", "கடை"][line % 3])] })
   }
 
