@@ -1,8 +1,8 @@
 // What each command prints.
 import server/scenarios { CommandResult, run_command, write_file }
 import /src/main {
-  dated_headings, entries_2, example_report, refused, uncounted_headings, with_contest,
-  with_example,
+  contest_headings, dated_headings, entries_2, example_report, refused, two_entries,
+  uncounted_headings, with_contest, with_example,
 }
 
 // report
@@ -23,6 +23,57 @@ test "shorter lists keep tied leaders, and say how many wrong answers they leave
     expect run_command("report s --leaders 5 --wrong 2").stdout == example_report
     expect run_command("report s --wrong {Int.max_value()}").stdout == example_report
     expect run_command("report s --leaders 0").exit_code == 2
+  })
+}
+
+test "a short report on a large fund is laid out in lakhs" with scenarios {
+  entries = """
+    subscriber,name,1,2
+    S2,கயல்,தமிழ்,மழை
+    S1,மீனா,தமிழ்,மாலை
+    S3,அன்பு,தமில்,மழை
+    """
+  expected = """
+    Contest          w1
+    Subscribers      3
+    Entries          3 counted, 0 over the limit of 1 each
+    Full marks       5
+    Withdrawn clues  none
+
+    PRIZES
+    Tier  Share  Score  Winners       Each      Total
+       1    50%      4        2  ₹1,25,000  ₹2,50,000
+       2    30%      3        1  ₹1,25,000  ₹1,25,000
+       3    20%      -        0          -         ₹0
+
+    Brought forward         ₹0
+    Added            ₹5,00,000
+    Fund             ₹5,00,000
+    Prizes           ₹3,75,000
+    Carried over     ₹1,25,000
+
+    SEASON STANDINGS after 1 contest
+    Rank  Score  Contests        Won  Subscriber  Name
+       1      4         1  ₹1,25,000  S1          மீனா
+       1      4         1  ₹1,25,000  S2          கயல்
+
+    CLUES THAT FOOLED MOST PEOPLE
+    Clue  Fooled  Blank  Answer: commonest wrong answers
+    2          3      0  மலை: மழை (2) and 1 more
+    1          1      0  தமிழ்: தமில் (1)
+
+    """
+  with_contest([entries], listed: "{contest_headings}\nw1,500000,50 30 20,1\n", () => {
+    expect run_command("report s --leaders 1 --wrong 1") == CommandResult { stdout: expected }
+  })
+}
+
+test "a list can't be cut to nothing" with scenarios {
+  with_contest(two_entries, () => {
+    expect run_command("report s --leaders 0") == CommandResult {
+      exit_code: 2,
+      stderr: "puzzle: --leaders must be at least 1 (see --help)\n",
+    }
   })
 }
 
@@ -127,6 +178,41 @@ test "a subscriber's marks are shown entry by entry" with scenarios {
   })
 }
 
+test "marks shows each counted entry, though only the best one wins" with scenarios {
+  entries = """
+    subscriber,name,1,2,3
+    S1,மீனா,போங்கல்,அய்யா,கடல்
+    S2,கயல்,பொங்கல்,ஐயா,
+    S1,மீனா,பொங்கல்,,
+    S1,மீனா,பொங்கல்,ஐயா,கடல்
+    """
+  expected = """
+    Contest     w1
+    Subscriber  S1
+    Score       5
+    Prize       ₹400
+
+    The entry on line 2 scores 5
+    Clue  Marks      Letters
+    1     3 of 4     போ ங் க ல்
+    2     2 of 2     அ ய் யா
+    3     withdrawn  க ட ல்
+
+    The entry on line 4 scores 4
+    Clue  Marks      Letters
+    1     4 of 4     பொ ங் க ல்
+    2     0 of 2     -
+    3     withdrawn  -
+
+    The entry on line 5 is over the limit
+
+    """
+  clues = "1,பொங்கல்,,\n2,ஐயா,அய்யா,\n3,கடல்,,yes"
+  with_contest([entries], clues: clues, listed: "{contest_headings}\nw1,1000,60 40,2\n", () => {
+    expect run_command("marks s s-1") == CommandResult { stdout: expected }
+  })
+}
+
 // What a reader types can't spoil any of them.
 
 test "a reader's name can't run as a formula or control the terminal" with scenarios {
@@ -134,6 +220,19 @@ test "a reader's name can't run as a formula or control the terminal" with scena
     write_file("s/week-2/entries.csv", entries_2.replace("முருகன்", "=A1\u{1b}[2J"))
     expect run_command("winners s").stdout.contains("'=A1\u{fffd}[2J")
     expect run_command("report s").stdout.contains("=A1\u{fffd}[2J")
+  })
+}
+
+test "a winner's row is quoted if the name is a formula, and stays on one line" with scenarios {
+  entries = ["subscriber,name,1,2", "S1,=A1,தமிழ்,மலை", "S2,\"மீனா\nசுந்தரம்\",தமிழ்,மழை"]
+  expected = """
+    subscriber,name,score,prize
+    "S1","'=A1","5","600"
+    S2,மீனா\u{fffd}சுந்தரம்,4,400
+
+    """
+  with_contest(entries, () => {
+    expect run_command("winners s") == CommandResult { stdout: expected }
   })
 }
 

@@ -132,6 +132,20 @@ test "one tier may be rounded up past its share, and another down" with scenario
   })
 }
 
+test "a small tier may go up where a larger, better one can't" with scenarios {
+  entries = """
+    subscriber,name,1,2
+    S1,a,தமிழ்,மலை
+    S2,b,தமிழ்,மலை
+    S3,c,தமிழ்,குன்று
+    S4,d,தமிழ்,மழை
+    """
+  expected = "subscriber,name,score,prize\nS1,a,5,70\nS2,b,5,70\nS3,c,5,70\nS4,d,4,30\n"
+  with_contest([entries], listed: "{rounded_headings}\nw1,250,90 10,1,10\n", () => {
+    expect run_command("winners s") == CommandResult { stdout: expected }
+  })
+}
+
 test "a tier that rounds to nothing is in the report, but not among the winners" with scenarios {
   entries = """
     subscriber,name,1,2

@@ -176,6 +176,11 @@ test "a second batch with its columns in another order stops the run" with scena
   with_roll("S1,,,\nS2,,,", entries, () => expect_every_command_to_stop(message))
 }
 
+test "a second batch's headings are reported before an earlier entry's lost Tamil" with scenarios {
+  entries = ["subscriber,name,1,2", "S1,a,?????,???", "subscriber,name,2,1", "S2,b,மலை,தமிழ்"]
+  with_contest(entries, () => expect_every_command_to_stop("s/w1/entries.csv:3: {other_headings}"))
+}
+
 const lost_tamil = "the Tamil has become ??, so this wasn't saved as UTF-8. Restore the entry, "
   + "or if the reader really typed ??, emptying those cells will do"
 
@@ -206,6 +211,14 @@ test "a rounded number stops the run, even with a comma or something beside it" 
 
   with_roll("S1,a,,\n\"{typed}\",b,,", two_entries, () => {
     expect_every_command_to_stop("s/subscribers.csv:3: {said}")
+  })
+}
+
+test "a rounded number stops the run, even with no digit after its point" with scenarios {
+  with_contest(["subscriber,name,1,2", "S1,a,தமிழ்,மழை", "9.E+11,b,தமிழ்,மலை"], () => {
+    expect_every_command_to_stop(
+      "s/w1/entries.csv:3: a spreadsheet has rounded the subscriber number to 9.E+11"
+    )
   })
 }
 
@@ -288,6 +301,11 @@ test "zero bytes that a crash left stop the run" with scenarios {
     write_file("s/{name}", kept + "\u{0}".repeat(zeros))
     expect_every_command_to_stop("s/{name}:{line}: {zero_byte}")
   })
+}
+
+test "a zero byte on a row's second line is reported at its first" with scenarios {
+  entries = ["subscriber,name,1,2", "S1,\"a\nb\",தமிழ்,மழை", "S2,\"c\nd\u{0}\",தமிழ்,மலை"]
+  with_contest(entries, () => expect_every_command_to_stop("s/w1/entries.csv:4: {zero_byte}"))
 }
 
 // Each file is given as its rows. They have quotes, line breaks, unused columns and a withdrawn
