@@ -254,6 +254,23 @@ test "a batch's headings are named, and not what its entries seem to lack" {
     .starts_with("2: these headings differ")
 }
 
+test "of several mistakes in the entries, the kind decides which is reported, and not the line" {
+  // Each is a message, and what to replace to bring it about. The later rows' kinds come first.
+  kinds = [
+    ("1: no column is headed \"subscriber\"", "subscriber,name", "sender,name"),
+    ("1: two columns are headed \"name\"", "town", "name"),
+    ("1: \"3\" isn't a clue in the key", "phone", "3"),
+    ("1: no column is headed \"2D\"", "2D\n", "down\n"),
+    ("4: these headings differ", "9,,,,,", "1A,2D,subscriber,,,"),
+    ("3: the Tamil has become ??", "8,,,,,", "8,,,,??,"),
+    ("2: a spreadsheet has rounded", "7,,,,,", "7E+11,,,,,"),
+  ]
+  made = kinds.filter(_ => each(false, true))
+  var text = "subscriber,name,town,phone,1A,2D\n7,,,,,\n8,,,,,\n9,,,,,"
+  for (_, right, wrong) in made { text = text.replace(right, wrong) }
+  expect refusal(() => entries(text)).starts_with(made.first()?.0 else "accepted")
+}
+
 test "a mistyped clue heading is named" {
   expect refusal(() => entries("subscriber,1A,௨D\n7,,")).starts_with("1: \"௨D\" isn't a clue")
 }
