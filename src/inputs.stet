@@ -186,6 +186,14 @@ fn WordCache.word(edit self, typed: Str) -> Word {
   copy @words.get_or_insert_by(typed, () => Word(typed))
 }
 
+// Where the parts of an entry are in its row.
+data Columns {
+  subscriber: Size,
+  name: Size?,
+  answers: List<Size>,   // one for each clue, in the key's order
+  standing: List<Size>,  // those of the clues that aren't withdrawn
+}
+
 pub fn read_entries(
   text: Str,
   clues: [Clue],
@@ -194,51 +202,69 @@ pub fn read_entries(
 ) -> Mailbag {
   claim if succeeds { result.limit == limit and result.roll == dated }
 
+  // Each step covers the whole file, so their order decides which mistake is reported. Headings
+  // come first, since an entry under the wrong ones may only seem to lack its Tamil or its number.
   entries = Sheet.read(text)
-  subscriber_at = entries.column("subscriber")
-  name_at = entries.find_column("name")
-  refuse_missing_clues(entries.headings, clues)
-  answer_columns = clues.map(clue => entries.column(clue.label))
-  refuse_other_headings(entries, clues)
-  refuse_lost_tamil(entries, clues)
+  columns = find_columns(entries, clues)
+  if entries.rows.first_where(row => has_other_headings(row, entries.keys, columns)) is some(row) {
+    fail row.problem(
+      "these headings differ from the file's, "
+        + "so put this batch in the same columns and remove this row"
+    )
+  }
+
+  if entries.rows.first_where(row => has_lost_tamil(row, columns)) is some(row) {
+    fail row.problem(
+      "the Tamil has become ??, so this wasn't saved as UTF-8. Restore the entry, "
+        + "or if the reader really typed ??, emptying those cells will do"
+    )
+  }
 
   var mail = Mailbag(limit, dated), cache = WordCache {}
   for row in entries.rows {
-    sender = read_subscriber(row, subscriber_at)
+    sender = read_subscriber(row, columns.subscriber)
     if sender is none and dated is none { fail row.problem("the entry has no subscriber") }
-    name = read_name(row, name_at)
-    answers = answer_columns.map(at => cache.word(row.cells[at]))
+    name = read_name(row, columns.name)
+    answers = columns.answers.map(at => cache.word(row.cells[at]))
     mail.add(sender, Entry { line: row.line, name, answers })
   }
 
   mail
 }
 
-// A heading with a digit is taken for a clue's, whose answers would otherwise go unmarked.
-fn refuse_missing_clues(headings: Row, clues: [Clue]) {
+fn find_columns(entries: Sheet, clues: [Clue]) -> Columns {
+  subscriber = entries.column("subscriber")
+  name = entries.find_column("name")
+
+  // A heading with a digit is taken for a clue's, whose answers would otherwise go unmarked. This
+  // comes before looking for the clues' columns, so that a mistyped heading is the one that's
+  // named.
   labels = Set.of(clues.map(clue => tamil.name_key(clue.label)))
-  for heading in headings.cells {
-    if heading.char_list().any(unicode.is_digit) and not labels.has(tamil.name_key(heading)) {
-      fail headings.problem(
+  for at, heading in entries.headings.cells {
+    if heading.char_list().any(unicode.is_digit) and not labels.has(entries.keys[at]) {
+      fail entries.headings.problem(
         "\"{heading}\" isn't a clue in the key, so add it to key.csv or correct the heading"
       )
     }
   }
+
+  var columns = Columns { subscriber, name, answers: [], standing: [] }
+  for clue in clues {
+    at = entries.column(clue.label)
+    columns.answers.push(at)
+    if clue.ruling is :stands(_) { columns.standing.push(at) }
+  }
+
+  columns
 }
 
 // A batch that was pasted in under other headings would be marked against the wrong clues.
-fn refuse_other_headings(entries: Sheet, clues: [Clue]) {
-  labels = Set.of(clues.map(clue => tamil.name_key(clue.label)))
-  for row in entries.rows {
-    if not row.cells.any(cell => is_subscriber_heading(cell)) { continue }
-    keys = row.cells.map(cell => tamil.name_key(cell))
-    if keys != entries.keys and Set.of(keys).has_all(labels) {
-      fail row.problem(
-        "these headings differ from the file's, "
-          + "so put this batch in the same columns and remove this row"
-      )
-    }
-  }
+fn has_other_headings(row: Row, file_keys: [Text], columns: Columns) -> Bool {
+  if not row.cells.any(cell => is_subscriber_heading(cell)) { return false }
+  keys = row.cells.map(cell => tamil.name_key(cell))
+  if keys == file_keys { return false }
+  found = Set.of(keys)
+  columns.answers.all(at => found.has(file_keys[at]))
 }
 
 // Looking for a b first saves making a key of every answer, which is slow.
@@ -247,17 +273,9 @@ fn is_subscriber_heading(cell: Str) -> Bool {
 }
 
 // A spreadsheet's plain CSV format saves each Tamil character as ?, so every answer would be blank.
-fn refuse_lost_tamil(entries: Sheet, clues: [Clue]) {
-  marked = clues.filter(clue => clue.ruling is :stands(_)).map(clue => entries.column(clue.label))
-  for row in entries.rows {
-    is_ascii = marked.all(at => row.cells[at].is_ascii())
-    if is_ascii and marked.any(at => row.cells[at].contains("??")) {
-      fail row.problem(
-        "the Tamil has become ??, so this wasn't saved as UTF-8. Restore the entry, "
-          + "or if the reader really typed ??, emptying those cells will do"
-      )
-    }
-  }
+fn has_lost_tamil(row: Row, columns: Columns) -> Bool {
+  columns.standing.all(at => row.cells[at].is_ascii())
+    and columns.standing.any(at => row.cells[at].contains("??"))
 }
 
 // Returns none if the row has no number.
