@@ -5,14 +5,9 @@ import ./prizes { RoundTo, Rupees, Shares, Tier }
 import ./subscribers { Subscriber }
 
 // `added` is the new money in the fund, without what the last contest carried over.
-pub data Contest {
-  name: Text,
-  added: Rupees,
-  shares: Shares,
-  round_to: RoundTo = 1,
-  clues: List<Clue>,
-  mail: Mailbag,
-}
+pub data Terms { name: Text, added: Rupees, shares: Shares, round_to: RoundTo = 1 }
+
+pub data Contest { terms: Terms, clues: List<Clue>, mail: Mailbag }
 
 pub data Player { subscriber: Subscriber, name: Text, score: Int, prize: Rupees }
 
@@ -40,8 +35,8 @@ fn best_score(clues: [Clue], bundle: Bundle) -> Int {
 }
 
 pub fn Contest.judge(self, brought_forward: Rupees) -> Outcome {
-  require @added <= Int.max_value() - brought_forward
-  claim result.fund == @added + brought_forward
+  require @terms.added <= Int.max_value() - brought_forward
+  claim result.fund == @terms.added + brought_forward
 
   // Everyone who entered is there once, so nobody is left out or paid twice.
   claim result.players.map(player => player.subscriber) == @mail.bundles.keys()
@@ -57,22 +52,22 @@ pub fn Contest.judge(self, brought_forward: Rupees) -> Outcome {
     if @mail.roll is some(dated) { dated.roll.is_subscribed(player.subscriber, dated.date) }
   }
 
-  claim every player in result.players { player.prize % @round_to == 0 }
+  claim every player in result.players { player.prize % @terms.round_to == 0 }
   claim result.tiers
     == prizes.divide(
       result.fund,
-      @shares,
-      @round_to,
+      @terms.shares,
+      @terms.round_to,
       result.players.map(player => player.score),
     ).tiers
 
-  fund = @added + brought_forward
+  fund = @terms.added + brought_forward
   unpaid = @mail.bundles.map((subscriber, bundle) => {
     name = @mail.name_on_roll(subscriber) else bundle.name()
     Player { subscriber, name, score: best_score(@clues, bundle), prize: 0 }
   })
 
-  division = prizes.divide(fund, @shares, @round_to, unpaid.map(player => player.score))
+  division = prizes.divide(fund, @terms.shares, @terms.round_to, unpaid.map(player => player.score))
   players = unpaid.map(player => {
     Player { ..player, prize: prizes.prize_for(division.tiers, player.score) }
   })
@@ -83,9 +78,9 @@ pub fn Contest.judge(self, brought_forward: Rupees) -> Outcome {
 // The same contest, except for the entries set aside, and what was written for withdrawn clues or
 // in entries over the limit.
 pub spec fn Contest.counts_the_same_as(self, other: Contest) -> Bool {
-  @added == other.added
-    and @shares == other.shares
-    and @round_to == other.round_to
+  @terms.added == other.terms.added
+    and @terms.shares == other.terms.shares
+    and @terms.round_to == other.terms.round_to
     and @clues == other.clues
     and identical(@mail.roll, other.mail.roll)
     and @mail.bundles.keys() == other.mail.bundles.keys()
@@ -141,7 +136,7 @@ pub fn entries_set_aside_change_no_counting(
 }
 
 pub proof fn withdrawn_clues_change_no_prize(a: Contest, b: Contest, brought_forward: Rupees) {
-  require a.counts_the_same_as(b), a.added <= Int.max_value() - brought_forward
+  require a.counts_the_same_as(b), a.terms.added <= Int.max_value() - brought_forward
   require a.judge(brought_forward) returns _, b.judge(brought_forward) returns _
   claim a.judge(brought_forward) == b.judge(brought_forward)
 

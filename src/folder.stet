@@ -1,7 +1,7 @@
 // Reads a season's folder, and plays its contests in order.
 import io
 import ./contest { Contest, Outcome }
-import ./inputs { Terms }
+import ./inputs { Listing }
 import ./roll { Roll }
 import ./season { Season }
 import ./sheet { Problem }
@@ -30,24 +30,24 @@ pub fn judge(folder: Path, wanted: Str?) -> Results {
   listed = read_file("{folder}/contests.csv", text => inputs.read_contests(text, season_roll))
   if wanted is none { refuse_unlisted(folder, listed) }
   key = wanted.map(name => tamil.name_key(name))
-  last = listed.find_last_where(terms => key is none or key == tamil.name_key(terms.name))
+  last = listed.find_last_where(row => key is none or key == tamil.name_key(row.terms.name))
     else fail BadInput { message: "contests.csv doesn't list {wanted else "any contest"}" }
 
   var so_far = Season()
-  for terms in listed[..last] { _ = play(edit so_far, folder, terms) }
+  for row in listed[..last] { _ = play(edit so_far, folder, row) }
   week = play(edit so_far, folder, listed[last])
   Results { week, so_far }
 }
 
 // The week before an unlisted one would be taken for the last, and its winners paid again.
-fn refuse_unlisted(folder: Path, listed: [Terms]) {
+fn refuse_unlisted(folder: Path, listed: [Listing]) {
   claim if succeeds {
     any io.list_names(path) returned found {
       path == folder and every name in found { is_accounted_for(folder, name, listed) }
     }
   }
 
-  keys = Set.of(listed.map(terms => tamil.name_key(terms.name)))
+  keys = Set.of(listed.map(row => tamil.name_key(row.terms.name)))
   names = io.list_names(folder) catch e { fail BadInput { message: "{e.unquoted()}" } }
   for at, name in names {
     invariant every earlier in names[..at] { is_accounted_for(folder, earlier, listed) }
@@ -61,8 +61,8 @@ fn refuse_unlisted(folder: Path, listed: [Terms]) {
   }
 }
 
-spec fn is_accounted_for(folder: Path, name: Str, listed: [Terms]) -> Bool {
-  listed.any(terms => tamil.name_key(terms.name) == tamil.name_key(name))
+spec fn is_accounted_for(folder: Path, name: Str, listed: [Listing]) -> Bool {
+  listed.any(row => tamil.name_key(row.terms.name) == tamil.name_key(name))
     or has_entries(folder, name) returned false
 }
 
@@ -82,33 +82,24 @@ fn find_roll(path: Path) -> Frozen<Roll>? {
   Frozen.of(read_file(path, text => inputs.read_roll(text)))
 }
 
-fn play(edit so_far: Season, folder: Path, terms: Terms) -> Contest {
+fn play(edit so_far: Season, folder: Path, listing: Listing) -> Contest {
   // The contest is judged once, on the terms that were listed for it.
   claim if succeeds {
-    result.added == terms.added
-      and result.shares == terms.shares
-      and result.round_to == terms.round_to
-      and result.mail.limit == terms.entry_limit
-      and result.mail.roll == terms.roll
+    result.terms == listing.terms
+      and result.mail.limit == listing.entry_limit
+      and result.mail.roll == listing.roll
       and so_far.outcomes == old so_far.outcomes + [result.judge(old so_far.carryover)]
   }
 
-  clues = read_file("{folder}/{terms.name}/key.csv", text => inputs.read_key(text))
-  mail = read_file("{folder}/{terms.name}/entries.csv", text => {
-    inputs.read_entries(text, clues, terms.entry_limit, terms.roll)
+  name = listing.terms.name
+  clues = read_file("{folder}/{name}/key.csv", text => inputs.read_key(text))
+  mail = read_file("{folder}/{name}/entries.csv", text => {
+    inputs.read_entries(text, clues, listing.entry_limit, listing.roll)
   })
 
-  week = Contest {
-    name: terms.name,
-    added: terms.added,
-    shares: terms.shares,
-    round_to: terms.round_to,
-    clues,
-    mail,
-  }
-
+  week = Contest { terms: listing.terms, clues, mail }
   so_far.play(week) catch season.FundsTooLarge(_) {
-    fail BadInput { message: "the funds up to {terms.name} are too large to add up" }
+    fail BadInput { message: "the funds up to {name} are too large to add up" }
   }
 
   week

@@ -1,6 +1,7 @@
 // Reads the editor's files. Money depends on them, so a mistake is refused and never skipped.
 import time { Date }
 import unicode
+import ./contest { Terms }
 import ./mailbag { Entry, EntryLimit, Mailbag }
 import ./marking { Clue, Ruling, Solution }
 import ./prizes { Percent, RoundTo, Rupees, Shares }
@@ -9,17 +10,11 @@ import ./sheet { Row, Sheet }
 import ./subscribers { Subscriber }
 import ./tamil { Word }
 
-// A row of contests.csv. Its date only matters if the season has a roll.
-pub data Terms {
-  name: Text,
-  added: Rupees,
-  shares: Shares,
-  round_to: RoundTo = 1,
-  entry_limit: EntryLimit,
-  roll: DatedRoll? = none,
-}
+// A row of contests.csv. The contest's mailbag applies the limit and the roll, and the date only
+// matters if the season has a roll.
+pub data Listing { terms: Terms, entry_limit: EntryLimit, roll: DatedRoll? = none }
 
-pub fn read_contests(text: Str, season_roll: Frozen<Roll>?) -> List<Terms> {
+pub fn read_contests(text: Str, season_roll: Frozen<Roll>?) -> List<Listing> {
   listed = Sheet.read(text)
   name_at = listed.column("contest")
   fund_at = listed.column("fund")
@@ -28,7 +23,7 @@ pub fn read_contests(text: Str, season_roll: Frozen<Roll>?) -> List<Terms> {
   round_to_at = listed.find_column("round_to")
   date_at: Size? = if season_roll is none { none } else { listed.column("date") }
 
-  var contests = List<Terms>(), names = Set<Text>()
+  var contests = List<Listing>(), names = Set<Text>()
   for row in listed.rows {
     name = row.cells[name_at]
     if name is "" | "." | ".." or name.has('/') {
@@ -44,13 +39,13 @@ pub fn read_contests(text: Str, season_roll: Frozen<Roll>?) -> List<Terms> {
       else fail row.problem("the entry limit must be 1 or more")
     round_to = read_round_to(row, round_to_at)
       else fail row.problem("round_to must be whole rupees, 1 or more, such as 10")
-    var terms = Terms { name, added, shares, round_to, entry_limit }
+    var listing = Listing { terms: Terms { name, added, shares, round_to }, entry_limit }
     if season_roll is some(subscribed) and date_at is some(at) {
       date = read_date(row, at) else fail row.problem("with a roll, every contest needs a date")
-      terms.roll = DatedRoll { roll: subscribed, date }
+      listing.roll = DatedRoll { roll: subscribed, date }
     }
 
-    contests.push(terms)
+    contests.push(listing)
   }
 
   contests

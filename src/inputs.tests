@@ -2,7 +2,7 @@ import unicode
 import ./samples { alphabet, chars_where, invisible_chars, punctuation_and_symbols, symbols }
 import ./sheet { Problem }
 
-fn contests(rows: Str) -> List<Terms> {
+fn contests(rows: Str) -> List<Listing> {
   read_contests("contest,fund,shares,entry_limit\n{rows}", none)
 }
 
@@ -15,8 +15,8 @@ fn refusal<T: Owned>(read_file: fn() -> T fails Problem) -> Text {
 }
 
 test "a contest's terms are read" {
-  expect contests("வாரம் 1, 25000 ,50 30 20,3")
-    == [Terms { name: "வாரம் 1", added: 25000, shares: [50, 30, 20], entry_limit: 3 }]
+  terms = Terms { name: "வாரம் 1", added: 25000, shares: [50, 30, 20] }
+  expect contests("வாரம் 1, 25000 ,50 30 20,3") == [Listing { terms, entry_limit: 3 }]
 }
 
 test "wrong terms are refused" {
@@ -33,14 +33,14 @@ test "wrong terms are refused" {
   expect refusal(() => contests("a,1,100,1\nA,1,100,1")) == "3: A is listed twice"
 }
 
-fn rounded_contests(rows: Str) -> List<Terms> {
+fn rounded_contests(rows: Str) -> List<Listing> {
   read_contests("contest, Round_To ,fund,shares,entry_limit\n{rows}", none)
 }
 
 test "each contest has its own round_to, which is 1 if it isn't given" {
   listed = rounded_contests("a, 10 ,1,100,1\nb,,1,100,1\nc, ,1,100,1\nd,1,1,100,1\ne,7,1,100,1")
-  expect listed.map(terms => terms.round_to) == [10, 1, 1, 1, 7]
-  expect contests("a,1,100,1")[0].round_to == 1
+  expect listed.map(row => row.terms.round_to) == [10, 1, 1, 1, 7]
+  expect contests("a,1,100,1")[0].terms.round_to == 1
 }
 
 test "a wrong round_to is refused" {
@@ -379,7 +379,7 @@ test "what's written for a withdrawn clue doesn't decide whether the entries are
 
 fn roll_of(rows: Str) -> Roll { read_roll("subscriber,name,from,until\n{rows}") }
 
-fn dated_contests(rows: Str) -> List<Terms> {
+fn dated_contests(rows: Str) -> List<Listing> {
   read_contests("contest,fund,shares,entry_limit,date\n{rows}", Frozen.of(roll_of("S1,,,")))
 }
 
@@ -434,7 +434,7 @@ test "a date must be a real day, written as 2027-01-08" {
 
 test "with a roll, every contest has its own date" {
   listed = dated_contests("a,1,100,1,2028-02-29\nb,1,100,1,2000-02-29")
-  expect listed.map(terms => terms.roll?.date) == [Date.of(2028, 2, 29), Date.of(2000, 2, 29)]
+  expect listed.map(row => row.roll?.date) == [Date.of(2028, 2, 29), Date.of(2000, 2, 29)]
   expect refusal(() => dated_contests("a,1,100,1,2027-01-08\nb,1,100,1,"))
     == "3: with a roll, every contest needs a date"
 }

@@ -14,11 +14,11 @@ pub fn for_subscriber(results: Results, typed: Str) -> Text {
   }
 
   player = results.outcome().players.first_where(other => other.subscriber == wanted)
-    else fail BadInput { message: "{typed} has no entry in {results.week.name}" }
+    else fail BadInput { message: "{typed} has no entry in {results.week.terms.name}" }
   bundle = results.week.mail.bundles.get(player.subscriber) else panic("every player has entered")
 
   summary: List<List<Text>> = [
-    ["Contest", results.week.name],
+    ["Contest", results.week.terms.name],
     ["Subscriber", player.subscriber.number],
     ["Score", "{player.score}"],
     ["Prize", report.rupees(player.prize)],
@@ -37,7 +37,7 @@ fn set_aside_sheet(week: Contest, subscriber: Subscriber) -> Text? {
   sent = week.mail.set_aside.filter(one => one.sender == subscriber)
   if sent.is_empty() { return none }
 
-  summary: List<List<Text>> = [["Contest", week.name], ["Subscriber", subscriber.number]]
+  summary: List<List<Text>> = [["Contest", week.terms.name], ["Subscriber", subscriber.number]]
   var parts: List<Text> = [unicode.format_table(summary, [])]
   for one in sent {
     parts.push("The entry on line {one.entry.line} is set aside: {one.reason.label}\n")

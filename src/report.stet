@@ -46,7 +46,7 @@ fn overview(week: Contest) -> Text {
 
   withdrawn = week.clues.filter(clue => clue.ruling is :withdrawn).map(clue => clue.label)
   var rows: List<List<Text>> = [
-    ["Contest", week.name],
+    ["Contest", week.terms.name],
     ["Subscribers", "{week.mail.bundles.size}"],
     ["Entries", "{counted} counted, {over_limit} over the limit of {week.mail.limit} each"],
   ]
@@ -65,7 +65,7 @@ fn set_aside(week: Contest) -> Text {
 
 fn prize_tiers(week: Contest, outcome: Outcome) -> Text {
   var tiers: List<List<Text>> = [["Tier", "Share", "Score", "Winners", "Each", "Total"]]
-  for at, share in week.shares {
+  for at, share in week.terms.shares {
     tier = outcome.tiers.get(at) else {
       tiers.push(["{at + 1}", "{share}%", "-", "0", "-", rupees(0)])
       continue
@@ -83,8 +83,8 @@ fn prize_tiers(week: Contest, outcome: Outcome) -> Text {
   }
 
   account: List<List<Text>> = [
-    ["Brought forward", rupees(outcome.fund - week.added)],
-    ["Added", rupees(week.added)],
+    ["Brought forward", rupees(outcome.fund - week.terms.added)],
+    ["Added", rupees(week.terms.added)],
     ["Fund", rupees(outcome.fund)],
     ["Prizes", rupees(outcome.players.sum(player => player.prize))],
     ["Carried over", rupees(outcome.carryover)],

@@ -1,16 +1,17 @@
 // Builds subscribers, contests, letters and symbols for the other tests.
 import unicode
-import ./contest { Contest }
+import ./contest { Contest, Terms }
 import ./mailbag { Entry, Mailbag }
 import ./marking { Clue, Solution }
+import ./prizes { Rupees }
 import ./subscribers { Subscriber }
 import ./tamil { Word }
 
 pub fn subscriber(typed: Str) -> Subscriber { Subscriber.read(typed) else panic("it isn't blank") }
 
-// A contest that adds 1,000 rupees, shares them 60 to 40 and allows two entries each. `key` has a
-// word for each clue, or "-" for a withdrawn one. An entry is a subscriber and then their answers.
-pub fn sample_contest(key: Str, entries: [Str]) -> Contest {
+// A contest that shares its fund 60 to 40 and allows two entries each. `key` has a word for each
+// clue, or "-" for a withdrawn one. An entry is a subscriber and then their answers.
+pub fn sample_contest(key: Str, entries: [Str], added: Rupees = 1000) -> Contest {
   var clues = List<Clue>(), mail = Mailbag(2)
   for at, word in key.words().list() {
     clues.push(Clue {
@@ -25,7 +26,7 @@ pub fn sample_contest(key: Str, entries: [Str]) -> Contest {
     mail.add(sender, Entry { line, name: "", answers: words[1..].map(word => Word(word)) })
   }
 
-  Contest { name: "sample", added: 1000, shares: [60, 40], clues, mail }
+  Contest { terms: Terms { name: "sample", added, shares: [60, 40] }, clues, mail }
 }
 
 // Each way to store each letter, with the Grantha ones. This doesn't use the library's tables.

@@ -17,17 +17,17 @@ pub data FundsTooLarge {}
 pub fn Season.new() -> Season { Season {} }
 
 pub fn Season.play(edit self, next: Contest) {
-  claim fails == (old @funds + next.added > Int.max_value())
-  claim if succeeds { @funds == old @funds + next.added }
+  claim fails == (old @funds + next.terms.added > Int.max_value())
+  claim if succeeds { @funds == old @funds + next.terms.added }
   claim if succeeds {
-    @outcomes.last() is some(last) and last.fund == old @carryover + next.added
+    @outcomes.last() is some(last) and last.fund == old @carryover + next.terms.added
   }
 
   // The new outcome is that of judging this contest, and the earlier ones stay as they were.
   claim if succeeds { @outcomes == old @outcomes + [next.judge(old @carryover)] }
   claim if fails { identical(self, old self) }
 
-  funds = @funds.checked_add(next.added) else fail FundsTooLarge {}
+  funds = @funds.checked_add(next.terms.added) else fail FundsTooLarge {}
   outcome = next.judge(@carryover)
   @funds = funds
   @carryover = outcome.carryover
@@ -137,7 +137,7 @@ fn with_ranks(take sorted: List<Standing>) -> List<Standing> {
 
 // Nothing calls this: it's a proof. The seasons stay equal, so it also covers every later contest.
 pub fn withdrawn_clues_change_no_standing(so_far: Season, a: Contest, b: Contest) -> Bool {
-  proved require a.counts_the_same_as(b), a.added <= Int.max_value() - so_far.funds
+  proved require a.counts_the_same_as(b), a.terms.added <= Int.max_value() - so_far.funds
   claim succeeds and result
 
   var mine = copy so_far, yours = copy so_far

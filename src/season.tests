@@ -28,7 +28,7 @@ test "standings add up each contest's best scores, and ties share a rank" {
 
 test "funds that are too large to add up are refused" {
   var season = Season()
-  season.play(Contest { ..sample_contest("கடல்", []), added: Int.max_value() })
+  season.play(sample_contest("கடல்", [], added: Int.max_value()))
   expect season.play(sample_contest("கடல்", [])) fails FundsTooLarge {}
   expect season.outcomes.size == 1 and season.carryover == Int.max_value()
 }

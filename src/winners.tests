@@ -1,12 +1,11 @@
-import ./contest { Contest }
 import ./mailbag { Entry }
 import ./prizes { Rupees }
 import ./samples { sample_contest, subscriber }
 import ./tamil { Word }
 
 test "a prize of one rupee is listed, and one that rounds down to nothing isn't" {
-  week = sample_contest("கடல்", ["b கடல்", "c கடன்", "a கடல்", "d கடன்", "e மலை"])
-  outcome = Contest { ..week, added: 4 }.judge(0)
+  week = sample_contest("கடல்", ["b கடல்", "c கடன்", "a கடல்", "d கடன்", "e மலை"], added: 4)
+  outcome = week.judge(0)
   expect as_csv(outcome) == "subscriber,name,score,prize\nA,,3,1\nB,,3,1\n"
   expect outcome.carryover == 2
 }
@@ -17,7 +16,7 @@ test "a contest that nobody wins has only the headings" {
 
 // Reads the list back, as whoever pays from it would.
 fn expect_list_to_add_up(added: Rupees, names: [Text]) {
-  var week = Contest { ..sample_contest("கடல்", []), added }
+  var week = sample_contest("கடல்", [], added)
   for line, name in names {
     sender = subscriber("{line}x{name}")
     week.mail.add(sender, Entry { line, name, answers: [Word(["கடல்", "கடன்", "கடை"][line % 3])] })
