@@ -2,9 +2,10 @@
 import io
 import ./contest { Contest, Outcome }
 import ./inputs { Listing }
+import ./inputs/key_csv
+import ./inputs/sheet { Problem }
 import ./roll { Roll }
 import ./season { Season }
-import ./sheet { Problem }
 import ./tamil
 
 // Why the folder can't be judged, in words for the editor.
@@ -92,7 +93,7 @@ fn play(edit so_far: Season, folder: Path, listing: Listing) -> Contest {
   }
 
   name = listing.terms.name
-  clues = read_file("{folder}/{name}/key.csv", text => inputs.read_key(text))
+  clues = read_file("{folder}/{name}/key.csv", text => key_csv.read_key(text))
   mail = read_file("{folder}/{name}/entries.csv", text => {
     inputs.read_entries(text, clues, listing.entry_limit, listing.roll)
   })

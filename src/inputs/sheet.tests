@@ -1,4 +1,10 @@
-import ./samples { invisible_chars }
+import ../samples { invisible_chars }
+
+// What a reader says of a file: the line and message of its mistake, or "accepted".
+pub fn refusal<T: Owned>(read_file: fn() -> T fails Problem) -> Text {
+  _ = read_file() catch problem { return "{problem.line}: {problem.message}" }
+  "accepted"
+}
 
 fn column_of(text: Str, heading: Str) -> List<Text> {
   sheet = Sheet.read(text)

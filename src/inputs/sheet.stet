@@ -1,7 +1,8 @@
-// Reads a CSV file that has headings, as a spreadsheet saves it.
+// Reads a CSV file that has headings, as a spreadsheet saves it. Money depends on the editor's
+// files, so here and in each file's own reader, a mistake is refused and never skipped.
 import csv
 import unicode
-import ./tamil
+import ../tamil
 
 // A mistake in a file, in words for the editor.
 pub data Problem { line: Size, message: Text }
