@@ -1,9 +1,11 @@
 // Reads a season's folder, and plays its contests in order.
 import io
 import ./contest { Contest, Outcome }
-import ./inputs { Listing }
+import ./inputs
+import ./inputs/contests_csv { Listing }
 import ./inputs/key_csv
 import ./inputs/sheet { Problem }
+import ./inputs/subscribers_csv
 import ./roll { Roll }
 import ./season { Season }
 import ./tamil
@@ -22,13 +24,13 @@ pub fn judge(folder: Path, wanted: Str?) -> Results {
 
   // Unless a contest is named, the folder has been checked against what contests.csv lists.
   claim if succeeds and wanted is none {
-    any inputs.read_contests(_, _) returned contests {
+    any contests_csv.read_contests(_, _) returned contests {
       refuse_unlisted(folder, contests) returned _
     }
   }
 
   season_roll = find_roll("{folder}/subscribers.csv")
-  listed = read_file("{folder}/contests.csv", text => inputs.read_contests(text, season_roll))
+  listed = read_file("{folder}/contests.csv", text => contests_csv.read_contests(text, season_roll))
   if wanted is none { refuse_unlisted(folder, listed) }
   key = wanted.map(name => tamil.name_key(name))
   last = listed.find_last_where(row => key is none or key == tamil.name_key(row.terms.name))
@@ -80,7 +82,7 @@ fn has_entries(folder: Path, name: Str) -> Bool {
 fn find_roll(path: Path) -> Frozen<Roll>? {
   is_there = io.exists(path) catch e { fail BadInput { message: "{e.unquoted()}" } }
   if not is_there { return none }
-  Frozen.of(read_file(path, text => inputs.read_roll(text)))
+  Frozen.of(read_file(path, text => subscribers_csv.read_roll(text)))
 }
 
 fn play(edit so_far: Season, folder: Path, listing: Listing) -> Contest {

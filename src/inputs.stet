@@ -1,106 +1,11 @@
-// Reads the editor's files. Money depends on them, so a mistake is refused and never skipped.
-import time { Date }
+// Reads a contest's entries.csv, which has the entries in the order that they arrived.
 import unicode
-import ./contest { Terms }
 import ./mailbag { Entry, EntryLimit, Mailbag }
-import ./marking { Clue, Ruling, Solution }
-import ./prizes { Percent, RoundTo, Rupees, Shares }
-import ./roll { DatedRoll, Period, Roll }
-import ./inputs/sheet { Row, Sheet }
-import ./subscribers { Subscriber }
+import ./marking { Clue }
+import ./roll { DatedRoll }
 import ./tamil { Word }
-
-// A row of contests.csv. The contest's mailbag applies the limit and the roll, and the date only
-// matters if the season has a roll.
-pub data Listing { terms: Terms, entry_limit: EntryLimit, roll: DatedRoll? = none }
-
-pub fn read_contests(text: Str, season_roll: Frozen<Roll>?) -> List<Listing> {
-  listed = Sheet.read(text)
-  name_at = listed.column("contest")
-  fund_at = listed.column("fund")
-  shares_at = listed.column("shares")
-  limit_at = listed.column("entry_limit")
-  round_to_at = listed.find_column("round_to")
-  date_at: Size? = if season_roll is none { none } else { listed.column("date") }
-
-  var contests = List<Listing>(), names = Set<Text>()
-  for row in listed.rows {
-    name = row.cells[name_at]
-    if name is "" | "." | ".." or name.has('/') {
-      fail row.problem("a contest must be named as its folder is")
-    }
-
-    if not names.add(tamil.name_key(name)) { fail row.problem("{name} is listed twice") }
-    added = read_rupees(row.cells[fund_at])
-      else fail row.problem("the fund must be whole rupees, such as 25000")
-    shares = read_shares(row.cells[shares_at])
-      else fail row.problem("the shares must be percentages that add up to 100, such as 50 30 20")
-    entry_limit = read_entry_limit(row.cells[limit_at])
-      else fail row.problem("the entry limit must be 1 or more")
-    round_to = read_round_to(row, round_to_at)
-      else fail row.problem("round_to must be whole rupees, 1 or more, such as 10")
-    var listing = Listing { terms: Terms { name, added, shares, round_to }, entry_limit }
-    if season_roll is some(subscribed) and date_at is some(at) {
-      date = read_date(row, at) else fail row.problem("with a roll, every contest needs a date")
-      listing.roll = DatedRoll { roll: subscribed, date }
-    }
-
-    contests.push(listing)
-  }
-
-  contests
-}
-
-fn read_rupees(cell: Str) -> Rupees? { Rupees.of(try cell.to_int()) }
-fn read_entry_limit(cell: Str) -> EntryLimit? { EntryLimit.of(try cell.to_int()) }
-
-fn read_shares(cell: Str) -> Shares? {
-  var shares = List<Percent>()
-  for word in cell.words() { shares.push(try Percent.of(try word.to_int())) }
-  Shares.of(shares)
-}
-
-fn read_round_to(row: Row, column: Size?) -> RoundTo? {
-  at = column else return 1
-  if row.cells[at].is_empty() { 1 } else { RoundTo.of(try row.cells[at].to_int()) }
-}
-
-// Returns none if the cell is empty.
-fn read_date(row: Row, column: Size) -> Date? {
-  typed = row.cells[column]
-  if typed.is_empty() { return none }
-  date =
-    Date.parse(typed) else fail row.problem("\"{typed}\" must be a real day, written as 2027-01-08")
-  date
-}
-
-pub fn read_roll(text: Str) -> Roll {
-  listed = Sheet.read(text)
-  subscriber_at = listed.column("subscriber")
-  from_at = listed.column("from")
-  until_at = listed.column("until")
-  name_at = listed.find_column("name")
-  if listed.rows.is_empty() { fail listed.headings.problem("there are no subscribers") }
-
-  var subscribed = Roll()
-  for row in listed.rows {
-    subscriber =
-      read_subscriber(row, subscriber_at) else fail row.problem("the row has no subscriber")
-    name = read_name(row, name_at)
-    if name.contains("??") {
-      fail row.problem("the name's Tamil has become ??, so this wasn't saved as UTF-8")
-    }
-
-    period = Period { from: read_date(row, from_at), until: read_date(row, until_at) }
-    if period.from is some(from) and period.until is some(until) and until < from {
-      fail row.problem("until is before from")
-    }
-
-    subscribed.add(subscriber, name, period)
-  }
-
-  subscribed
-}
+import ./inputs/cells { read_name, read_subscriber }
+import ./inputs/sheet { Row, Sheet }
 
 // Most readers type the same few answers, so each is normalized just once.
 type WordCache { words: Map<Text, Word> = Map() }
@@ -202,21 +107,4 @@ fn is_subscriber_heading(cell: Str) -> Bool {
 fn has_lost_tamil(row: Row, columns: Columns) -> Bool {
   columns.standing.all(at => row.cells[at].is_ascii())
     and columns.standing.any(at => row.cells[at].contains("??"))
-}
-
-// Returns none if the row has no number.
-fn read_subscriber(row: Row, column: Size) -> Subscriber? {
-  typed = row.cells[column]
-
-  // Every number that begins with the same digits would be taken for one subscriber.
-  if subscribers.is_rounded(typed) {
-    fail row.problem("a spreadsheet has rounded the subscriber number to {typed}")
-  }
-
-  Subscriber.read(typed)
-}
-
-fn read_name(row: Row, column: Size?) -> Str {
-  at = column else return ""
-  unicode.trim_where(row.cells[at], tamil.is_invisible)
 }

@@ -1,54 +1,11 @@
 import unicode
 import ./samples { alphabet, chars_where, invisible_chars, punctuation_and_symbols }
+import ./inputs/contests_csv { contests, dated_contests }
 import ./inputs/key_csv { key }
 import ./inputs/sheet { refusal }
-
-fn contests(rows: Str) -> List<Listing> {
-  read_contests("contest,fund,shares,entry_limit\n{rows}", none)
-}
+import ./inputs/subscribers_csv { roll_of }
 
 fn entries(text: Str) -> Mailbag { read_entries(text, key("1A,கடல்,,\n2D,மலை,,"), 2) }
-
-test "a contest's terms are read" {
-  terms = Terms { name: "வாரம் 1", added: 25000, shares: [50, 30, 20] }
-  expect contests("வாரம் 1, 25000 ,50 30 20,3") == [Listing { terms, entry_limit: 3 }]
-}
-
-test "wrong terms are refused" {
-  for fund in ["", "-1", "10.50", "9223372036854775808"] {
-    expect refusal(() => contests("a,{fund},100,1")).starts_with("2: the fund must")
-  }
-
-  for shares in ["", "50 30", "60 50", "100 0", "110 -10"] {
-    expect refusal(() => contests("a,1,{shares},1")).starts_with("2: the shares must")
-  }
-
-  expect refusal(() => contests("a,1,100,0")) == "2: the entry limit must be 1 or more"
-  expect refusal(() => contests("../a,1,100,1")) == "2: a contest must be named as its folder is"
-  expect refusal(() => contests("a,1,100,1\nA,1,100,1")) == "3: A is listed twice"
-}
-
-fn rounded_contests(rows: Str) -> List<Listing> {
-  read_contests("contest, Round_To ,fund,shares,entry_limit\n{rows}", none)
-}
-
-test "each contest has its own round_to, which is 1 if it isn't given" {
-  listed = rounded_contests("a, 10 ,1,100,1\nb,,1,100,1\nc, ,1,100,1\nd,1,1,100,1\ne,7,1,100,1")
-  expect listed.map(row => row.terms.round_to) == [10, 1, 1, 1, 7]
-  expect contests("a,1,100,1")[0].terms.round_to == 1
-}
-
-test "a wrong round_to is refused" {
-  typed =
-    each("0", "-10", "2.5", "ten", "₹10", "\"1,000\"", "௧௦", "\u{200c}", "9223372036854775808")
-  expect refusal(() => rounded_contests("a,10,1,100,1\nb,{typed},1,100,1"))
-    == "3: round_to must be whole rupees, 1 or more, such as 10"
-}
-
-test "two round_to columns are refused" {
-  expect refusal(() => read_contests("contest,fund,shares,entry_limit,round_to,ROUND_TO", none))
-    == "1: two columns are headed \"round_to\""
-}
 
 test "entries are read by heading, as a spreadsheet saves them" {
   mail = entries("\u{feff}2d,Town, Subscriber ,1a,Name\r\n,,,,\r\nமழை,\"Salem, TN\",7,,மீனா\r\n")
@@ -284,37 +241,6 @@ test "what's written for a withdrawn clue doesn't decide whether the entries are
   expect refusal(() => read_entries("subscriber,1,2\n7,??,{written}", clues, 1)).starts_with("2: ")
 }
 
-fn roll_of(rows: Str) -> Roll { read_roll("subscriber,name,from,until\n{rows}") }
-
-fn dated_contests(rows: Str) -> List<Listing> {
-  read_contests("contest,fund,shares,entry_limit,date\n{rows}", Frozen.of(roll_of("S1,,,")))
-}
-
-test "a roll is read by heading as a spreadsheet saves it, and needs no names" {
-  expect read_roll("\u{feff}Until,Phone 2, FROM ,Subscriber\r\n,,,\r\n 2027-01-08 ,5,,s-௧\r\n")
-    == roll_of("S1,,,2027-01-08")
-}
-
-test "a wrong roll is refused" {
-  for heading in ["subscriber", "from", "until"] {
-    expect refusal(() => read_roll("subscriber,from,until\nS1,,".replace(heading, "x")))
-      == "1: no column is headed \"{heading}\""
-  }
-
-  expect refusal(() => read_roll("")) == "1: no column is headed \"subscriber\""
-  expect refusal(() => roll_of(each("", ",,,"))) == "1: there are no subscribers"
-  for (row, said) in [
-    (",மீனா,,", "the row has no subscriber"),
-    ("-,,,", "the row has no subscriber"),
-    ("9.19877E+11,,,", "a spreadsheet has rounded the subscriber number to 9.19877E+11"),
-    ("S2,அ. ??,,", "the name's Tamil has become ??, so this wasn't saved as UTF-8"),
-    ("S2,,2027-01-01,2026-12-31", "until is before from"),
-    ("S2,,", "a row has a different number of cells than the header"),
-  ] {
-    expect refusal(() => roll_of("S1,மீனா?,2027-01-08,2027-01-08\n{row}")) == "3: {said}"
-  }
-}
-
 test "a date must be a real day, written as 2027-01-08" {
   typed = each(
     "2027-02-29",
@@ -337,18 +263,6 @@ test "a date must be a real day, written as 2027-01-08" {
   expect refusal(() => roll_of("S1,,{typed},")) == said
   expect refusal(() => roll_of("S1,,,{typed}")) == said
   expect refusal(() => dated_contests("a,1,100,1,{typed}")) == said
-}
-
-test "with a roll, every contest has its own date" {
-  listed = dated_contests("a,1,100,1,2028-02-29\nb,1,100,1,2000-02-29")
-  expect listed.map(row => row.roll?.date) == [Date.of(2028, 2, 29), Date.of(2000, 2, 29)]
-  expect refusal(() => dated_contests("a,1,100,1,2027-01-08\nb,1,100,1,"))
-    == "3: with a roll, every contest needs a date"
-}
-
-test "without a roll, dates aren't looked at" {
-  expect read_contests("contest,date,fund,shares,entry_limit,date\na,soon,1,100,1,", none)
-    == contests("a,1,100,1")
 }
 
 test "no text makes a reader panic" (cell: Text) {
