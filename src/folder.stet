@@ -1,8 +1,8 @@
 // Reads a season's folder, and plays its contests in order.
 import io
 import ./contest { Contest, Outcome }
-import ./inputs
 import ./inputs/contests_csv { Listing }
+import ./inputs/entries_csv
 import ./inputs/key_csv
 import ./inputs/sheet { Problem }
 import ./inputs/subscribers_csv
@@ -97,7 +97,7 @@ fn play(edit so_far: Season, folder: Path, listing: Listing) -> Contest {
   name = listing.terms.name
   clues = read_file("{folder}/{name}/key.csv", text => key_csv.read_key(text))
   mail = read_file("{folder}/{name}/entries.csv", text => {
-    inputs.read_entries(text, clues, listing.entry_limit, listing.roll)
+    entries_csv.read_entries(text, clues, listing.entry_limit, listing.roll)
   })
 
   week = Contest { terms: listing.terms, clues, mail }

@@ -64,6 +64,12 @@ pub fn invisible_chars() -> List<Char> {
     + blanks.char_list()
 }
 
+// Pairs of texts that look the same.
+pub fn twins() -> List<(Text, Text)> {
+  alphabet().flat_map(encodings => encodings.map(stored => (copy encodings[0], copy stored)))
+    + invisible_chars().map(char => ("க\u{bca}", "{char}க\u{bc6}\u{200d}\u{bbe}{char}"))
+}
+
 // All that Unicode classes as symbols, apart from those in its Tamil block.
 pub fn symbols() -> List<Char> {
   chars_where(char => {

@@ -1,11 +1,11 @@
 // Reads a contest's entries.csv, which has the entries in the order that they arrived.
 import unicode
-import ./mailbag { Entry, EntryLimit, Mailbag }
-import ./marking { Clue }
-import ./roll { DatedRoll }
-import ./tamil { Word }
-import ./inputs/cells { read_name, read_subscriber }
-import ./inputs/sheet { Row, Sheet }
+import ../mailbag { Entry, EntryLimit, Mailbag }
+import ../marking { Clue }
+import ../roll { DatedRoll }
+import ../tamil { Word }
+import ./cells { read_name, read_subscriber }
+import ./sheet { Row, Sheet }
 
 // Most readers type the same few answers, so each is normalized just once.
 type WordCache { words: Map<Text, Word> = Map() }
