@@ -3,15 +3,12 @@ import io
 import ./contest { Contest, Outcome }
 import ./inputs/contests_csv { Listing }
 import ./inputs/entries_csv
+import ./inputs/file { BadInput, read_file }
 import ./inputs/key_csv
-import ./inputs/sheet { Problem }
 import ./inputs/subscribers_csv
 import ./roll { Roll }
 import ./season { Season }
 import ./tamil
-
-// Why the folder can't be judged, in words for the editor.
-pub data BadInput { message: Text }
 
 // A contest, and the season as it stood once that contest was judged.
 pub data Results { week: Contest, so_far: Season } where so_far.outcomes.size > 0
@@ -20,7 +17,7 @@ pub fn Results.outcome(self) -> read Outcome { @so_far.outcomes[@so_far.outcomes
 
 // Stops at the contest that's named, or else the last. Later ones needn't have their files yet.
 pub fn judge(folder: Path, wanted: Str?) -> Results {
-  claim if succeeds { has_read_no_zero_byte() }
+  claim if succeeds { file.has_read_no_zero_byte() }
 
   // Unless a contest is named, the folder has been checked against what contests.csv lists.
   claim if succeeds and wanted is none {
@@ -51,7 +48,7 @@ fn refuse_unlisted(folder: Path, listed: [Listing]) {
   }
 
   keys = Set.of(listed.map(row => tamil.name_key(row.terms.name)))
-  names = io.list_names(folder) catch e { fail BadInput { message: "{e.unquoted()}" } }
+  names = io.list_names(folder)
   for at, name in names {
     invariant every earlier in names[..at] { is_accounted_for(folder, earlier, listed) }
 
@@ -80,8 +77,7 @@ fn has_entries(folder: Path, name: Str) -> Bool {
 
 // A link that leads nowhere is a roll that can't be read. Taking it for none would pay any number.
 fn find_roll(path: Path) -> Frozen<Roll>? {
-  is_there = io.exists(path) catch e { fail BadInput { message: "{e.unquoted()}" } }
-  if not is_there { return none }
+  if not io.exists(path) { return none }
   Frozen.of(read_file(path, text => subscribers_csv.read_roll(text)))
 }
 
@@ -106,26 +102,4 @@ fn play(edit so_far: Season, folder: Path, listing: Listing) -> Contest {
   }
 
   week
-}
-
-fn read_file<T: Owned>(path: Path, parse: fn(Str) -> T fails Problem) -> T {
-  text = read_undamaged(path)
-  parse(text) catch e { fail BadInput { message: "{path}:{e.line}: {e.message}" } }
-}
-
-pub spec fn has_read_no_zero_byte() -> Bool {
-  every io.read(_, _) returned bytes { not bytes.has(0) }
-}
-
-fn read_undamaged(path: Path) -> Text {
-  bytes = io.read(path) catch e { fail BadInput { message: "{e.unquoted()}" } }
-  not_utf8 = BadInput { message: "{io.error(path, :not_utf8).unquoted()}" }
-  zero_at = bytes.find(0) else return bytes.into_text() else fail not_utf8
-
-  // The zeros may begin inside a character. If more than that is wrong, as in UTF-16, say so.
-  before = bytes[..zero_at].trim_partial_char().utf8() else fail not_utf8
-  fail BadInput {
-    message: "{path}:{sheet.line_of_last_row(before)}: "
-      + "the row has a zero byte, as a crash can leave, so restore the file from a good copy",
-  }
 }

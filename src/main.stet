@@ -3,13 +3,14 @@ import cli
 import io
 import system
 import ./folder
+import ./inputs/file { BadInput }
 import ./mark_sheet
 import ./report
 import ./uncounted
 import ./winners
 
 // If results are printed, no file that was read has a zero byte.
-claim before io.write_stdout(_) { folder.has_read_no_zero_byte() }
+claim before io.write_stdout(_) { file.has_read_no_zero_byte() }
 claim never uses files except [io.read, io.exists, io.list_names]
 
 // Marks a Tamil word puzzle contest, and divides its prizes.
@@ -49,7 +50,12 @@ fn output(options: Options) -> Text {
 fn main() -> u8 {
   options = cli.read<Options>("puzzle") catch e { return cli.report(e) }
   text = output(options) catch e {
-    return io.report(1, "puzzle: {system.unquoted_line(e.message)}")
+    message = match e {
+      BadInput(bad) => bad.message
+      io.Error(unreadable) => unreadable.unquoted()
+    }
+
+    return io.report(1, "puzzle: {system.unquoted_line(message)}")
   }
 
   io.write_stdout(text) catch e { return io.report(3, "puzzle: the output is incomplete: {e}") }

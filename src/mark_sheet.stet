@@ -1,7 +1,8 @@
 // Shows how one subscriber's entries were marked, for when a reader queries their result.
 import unicode
 import ./contest { Contest }
-import ./folder { BadInput, Results }
+import ./folder { Results }
+import ./inputs/file { BadInput }
 import ./mailbag { Entry }
 import ./marking { Clue }
 import ./report

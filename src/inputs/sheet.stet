@@ -67,20 +67,6 @@ fn is_empty_cell(cell: Str) -> Bool {
   true
 }
 
-// The line where the row begins in which a file was cut short. `csv.reader` can't say, since the
-// cut may leave a quote open.
-pub fn line_of_last_row(text: Str) -> Size {
-  var line = 1, row_line = 1, is_quoted = false
-  for byte in text.bytes {
-    if byte == '"' { is_quoted = not is_quoted }
-    if byte != '\n' { continue }
-    line += 1
-    if not is_quoted { row_line = line }
-  }
-
-  row_line
-}
-
 // Only a heading that's looked for has to be unique.
 pub fn Sheet.find_column(self, heading: Str) -> Size? {
   key = tamil.name_key(heading)
