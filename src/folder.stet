@@ -6,9 +6,9 @@ import ./inputs/entries_csv
 import ./inputs/file { BadInput, read_file }
 import ./inputs/key_csv
 import ./inputs/subscribers_csv
+import ./names { name_key }
 import ./roll { Roll }
 import ./season { Season }
-import ./tamil
 import ./unlisted { refuse_unlisted }
 
 // A contest, and the season as it stood once that contest was judged.
@@ -30,8 +30,8 @@ pub fn judge(folder: Path, wanted: Str?) -> Results {
   season_roll = find_roll("{folder}/subscribers.csv")
   listed = read_file("{folder}/contests.csv", text => contests_csv.read_contests(text, season_roll))
   if wanted is none { refuse_unlisted(folder, listed) }
-  key = wanted.map(name => tamil.name_key(name))
-  last = listed.find_last_where(row => key is none or key == tamil.name_key(row.terms.name))
+  key = wanted.map(name => name_key(name))
+  last = listed.find_last_where(row => key is none or key == name_key(row.terms.name))
     else fail BadInput { message: "contests.csv doesn't list {wanted else "any contest"}" }
 
   var so_far = Season()

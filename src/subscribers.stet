@@ -1,5 +1,6 @@
 // Tells who a typed subscriber number belongs to.
 import unicode
+import ./characters { is_invisible }
 import ./tamil
 
 // A subscription number. Only `Subscriber.read` makes one, so that typing a number another way
@@ -31,7 +32,7 @@ pub fn is_rounded(typed: Str) -> Bool {
   if not typed.has('+') { return false }
   if typed.upper_ascii().contains("E+") and typed.to_float() is not none { return true }  // 9.E+11
 
-  visible = unicode.split_where(typed, tamil.is_invisible).join("")
+  visible = unicode.split_where(typed, is_invisible).join("")
   var is_in_exponent = false
   for part in visible.split('+') {
     plain = in_plain_characters(part)
@@ -49,7 +50,7 @@ fn in_plain_characters(typed: Str) -> Text {
   for char in unicode.upper(unicode.nfkd(with_ascii_symbols(typed))).chars {
     if unicode.digit_value(char) is some(digit) {
       plain.add_int(digit)
-    } else if not tamil.is_invisible(char) {
+    } else if not is_invisible(char) {
       plain.push_char(char)
     }
   }

@@ -3,6 +3,7 @@ part proofs/tamil
 
 import unicode
 import unicode/forms
+import ./characters { is_ignored, is_in_tamil_block, is_invisible, is_mark, is_sign, is_tamil }
 
 // What fills one square of the grid: a base character with all of its signs, such as கொ or ழ்.
 pub type Letter = List<Char>
@@ -81,8 +82,6 @@ spec fn decomposed(text: [Int]) -> [Int] {
   forms.normalize_spec(:nfd, text)
 }
 
-spec fn is_tamil(code: Int) -> Bool { 0xb80 <= code <= 0xbff }
-
 // The vowel signs, the pulli, and the second half of the sign in கௌ.
 spec fn is_tamil_sign(code: Int) -> Bool {
   code is 0xbbe..=0xbc2 | 0xbc6..=0xbc8 | 0xbca..=0xbcd | 0xbd7
@@ -97,13 +96,6 @@ spec fn is_tamil_text(typed: Str) -> Bool {
   every char: Char {
     if decomposed(utf8_chars(typed)).has(Int(char)) { is_ignored(char) or is_tamil(Int(char)) }
   }
-}
-
-// For matching the editor's names, such as a clue's label, whatever their case or encoding.
-pub fn name_key(typed: Str) -> Text {
-  pieces =
-    unicode.split_where(unicode.nfd(typed), char => is_invisible(char) and not char.is_space())
-  unicode.name_key(compose(pieces.join("")))
 }
 
 pub fn is_all_tamil(typed: Str) -> Bool {
@@ -125,29 +117,6 @@ pub fn is_in_alphabet(letter: [Char]) -> Bool {
 
 fn is_whole_sign(char: Char) -> Bool { char is '\u{bbe}'..='\u{bcd}' and is_sign(char) }
 
-// Spaces, control characters, and the joiners and marks that keyboards add without showing them.
-// The last three are the blank symbols: a Braille cell, a picture's placeholder and a notehead.
-pub fn is_invisible(char: Char) -> Bool {
-  char.is_space()
-    or unicode.is_default_ignorable(char)
-    or unicode.category(char) is :control | :format
-    or char is '\u{2800}' | '\u{fffc}' | '\u{1d159}'
-}
-
-fn is_in_tamil_block(char: Char) -> Bool { char is '\u{b80}'..='\u{bff}' }
-
-// A vowel sign, the pulli, or another script's combining mark.
-fn is_sign(char: Char) -> Bool {
-  claim result == is_mark(char)
-
-  unicode.category(char).label.starts_with("M")
-}
-
-spec fn is_mark(char: Char) -> Bool {
-  opaque
-  unicode.category(char) is :nonspacing_mark | :spacing_mark | :enclosing_mark
-}
-
 // This checks Unicode's tables against the Tamil block, so the claims below don't rest on them.
 pub proof fn tamil_signs_are_marks(char: Char) {
   claim if char is '\u{bbe}'..='\u{bc2}' | '\u{bc6}'..='\u{bc8}' | '\u{bca}'..='\u{bcd}'
@@ -156,12 +125,6 @@ pub proof fn tamil_signs_are_marks(char: Char) {
   }
 
   claim if char is 'ஃ'..='ஹ' { not is_mark(char) }
-}
-
-fn is_ignored(char: Char) -> Bool {
-  claim if is_tamil(Int(char)) { not result }
-
-  not is_in_tamil_block(char) and (is_invisible(char) or unicode.is_punctuation_or_symbol(char))
 }
 
 // Some symbols decompose into a base and marks, as ≠ does into = and a stroke.

@@ -2,7 +2,7 @@
 import io
 import ./inputs/contests_csv { Listing }
 import ./inputs/file { BadInput }
-import ./tamil
+import ./names { name_key }
 
 // The week before an unlisted one would be taken for the last, and its winners paid again.
 pub fn refuse_unlisted(folder: Path, listed: [Listing]) {
@@ -12,12 +12,12 @@ pub fn refuse_unlisted(folder: Path, listed: [Listing]) {
     }
   }
 
-  keys = Set.of(listed.map(row => tamil.name_key(row.terms.name)))
+  keys = Set.of(listed.map(row => name_key(row.terms.name)))
   names = io.list_names(folder)
   for at, name in names {
     invariant every earlier in names[..at] { is_accounted_for(folder, earlier, listed) }
 
-    if not keys.has(tamil.name_key(name)) and has_entries(folder, name) {
+    if not keys.has(name_key(name)) and has_entries(folder, name) {
       fail BadInput {
         message: "contests.csv doesn't list any contest for the entries in {folder}/{name}, "
           + "so add its row or move that folder out of the season's",
@@ -27,7 +27,7 @@ pub fn refuse_unlisted(folder: Path, listed: [Listing]) {
 }
 
 spec fn is_accounted_for(folder: Path, name: Str, listed: [Listing]) -> Bool {
-  listed.any(row => tamil.name_key(row.terms.name) == tamil.name_key(name))
+  listed.any(row => name_key(row.terms.name) == name_key(name))
     or has_entries(folder, name) returned false
 }
 

@@ -1,8 +1,8 @@
 // Reads the kinds of cell that more than one file has.
 import time { Date }
 import unicode
+import ../characters { is_invisible }
 import ../subscribers { Subscriber }
-import ../tamil
 import ./sheet { Row }
 
 // Returns none if the row has no number.
@@ -19,7 +19,7 @@ pub fn read_subscriber(row: Row, column: Size) -> Subscriber? {
 
 pub fn read_name(row: Row, column: Size?) -> Str {
   at = column else return ""
-  unicode.trim_where(row.cells[at], tamil.is_invisible)
+  unicode.trim_where(row.cells[at], is_invisible)
 }
 
 // Returns none if the cell is empty.

@@ -1,9 +1,9 @@
 // Reads contests.csv, which lists the season's contests in order.
 import ../contest { Terms }
 import ../mailbag { EntryLimit }
+import ../names { name_key }
 import ../prizes { Percent, RoundTo, Rupees, Shares }
 import ../roll { DatedRoll, Roll }
-import ../tamil
 import ./cells { read_date }
 import ./sheet { Row, Sheet }
 
@@ -27,7 +27,7 @@ pub fn read_contests(text: Str, season_roll: Frozen<Roll>?) -> List<Listing> {
       fail row.problem("a contest must be named as its folder is")
     }
 
-    if not names.add(tamil.name_key(name)) { fail row.problem("{name} is listed twice") }
+    if not names.add(name_key(name)) { fail row.problem("{name} is listed twice") }
     added = read_rupees(row.cells[fund_at])
       else fail row.problem("the fund must be whole rupees, such as 25000")
     shares = read_shares(row.cells[shares_at])

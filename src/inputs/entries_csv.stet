@@ -2,6 +2,7 @@
 import unicode
 import ../mailbag { Entry, EntryLimit, Mailbag }
 import ../marking { Clue }
+import ../names { name_key }
 import ../roll { DatedRoll }
 import ../tamil { Word }
 import ./cells { read_name, read_subscriber }
@@ -70,7 +71,7 @@ fn find_columns(entries: Sheet, clues: [Clue]) -> Columns {
   // A heading with a digit is taken for a clue's, whose answers would otherwise go unmarked. This
   // comes before looking for the clues' columns, so that a mistyped heading is the one that's
   // named.
-  labels = Set.of(clues.map(clue => tamil.name_key(clue.label)))
+  labels = Set.of(clues.map(clue => name_key(clue.label)))
   for at, heading in entries.headings.cells {
     if heading.char_list().any(unicode.is_digit) and not labels.has(entries.keys[at]) {
       fail entries.headings.problem(
@@ -92,7 +93,7 @@ fn find_columns(entries: Sheet, clues: [Clue]) -> Columns {
 // A batch that was pasted in under other headings would be marked against the wrong clues.
 fn has_other_headings(row: Row, file_keys: [Text], columns: Columns) -> Bool {
   if not row.cells.any(cell => is_subscriber_heading(cell)) { return false }
-  keys = row.cells.map(cell => tamil.name_key(cell))
+  keys = row.cells.map(cell => name_key(cell))
   if keys == file_keys { return false }
   found = Set.of(keys)
   columns.answers.all(at => found.has(file_keys[at]))
@@ -100,7 +101,7 @@ fn has_other_headings(row: Row, file_keys: [Text], columns: Columns) -> Bool {
 
 // Looking for a b first saves making a key of every answer, which is slow.
 fn is_subscriber_heading(cell: Str) -> Bool {
-  (cell.has('b') or cell.has('B')) and tamil.name_key(cell) == "subscriber"
+  (cell.has('b') or cell.has('B')) and name_key(cell) == "subscriber"
 }
 
 // A spreadsheet's plain CSV format saves each Tamil character as ?, so every answer would be blank.

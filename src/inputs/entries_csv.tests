@@ -76,7 +76,7 @@ test "a later row of headings matches whatever its case, encoding or invisible c
 }
 
 test "no other character can stand for the b of subscriber" {
-  expect chars_where(char => tamil.name_key("{char}").has('b')) == ['B', 'b']
+  expect chars_where(char => name_key("{char}").has('b')) == ['B', 'b']
 }
 
 test "a batch's headings are named, and not what its entries seem to lack" {

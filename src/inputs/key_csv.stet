@@ -1,6 +1,8 @@
 // Reads a contest's key.csv, which has the clues and what's accepted for each.
 import unicode
+import ../characters { is_invisible }
 import ../marking { Clue, Ruling, Solution }
+import ../names { name_key }
 import ../tamil { Word }
 import ./sheet { Problem, Row, Sheet }
 
@@ -14,13 +16,13 @@ pub fn read_key(text: Str) -> List<Clue> {
   var clues = List<Clue>(), headings = Set<Text>()
   for row in key.rows {
     label = row.cells[label_at]
-    heading = tamil.name_key(label)
+    heading = name_key(label)
     if heading is "" | "subscriber" | "name" {
       fail row.problem("a clue can't be called \"{label}\"")
     }
 
     if not headings.add(heading) { fail row.problem("clue {label} is listed twice") }
-    ruling: Ruling = match tamil.name_key(row.cells[withdrawn_at]) {
+    ruling: Ruling = match name_key(row.cells[withdrawn_at]) {
       "yes" | "ஆம்" => :withdrawn
       "" | "no" | "இல்லை" => :stands(read_solution(row, answers_at, spellings_at))
       else => fail row.problem("withdrawn must be yes, no or empty")
@@ -58,7 +60,7 @@ fn read_words(row: Row, column: Size) -> List<Word> {
     }
 
     // `Word` ignores spaces, so one that was typed for | would run two answers together.
-    if unicode.trim_where(typed, tamil.is_invisible).char_list().any(char => char.is_space()) {
+    if unicode.trim_where(typed, is_invisible).char_list().any(char => char.is_space()) {
       fail row.problem(
         "\"{typed}\" has a space or a line break, so put | between answers or join the words"
       )

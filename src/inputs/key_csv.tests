@@ -85,7 +85,7 @@ test "a key may have spaces beside |, and anywhere in a withdrawn clue" {
 
 test "a key can't have a symbol that would be ignored in a reader's answer" {
   row = each("\"மலை_\",", "மலை,\"_வரை\"", "மலை,\"_\"")
-  for symbol in symbols().filter(char => char != '|' and not tamil.is_invisible(char)) {
+  for symbol in symbols().filter(char => char != '|' and not is_invisible(char)) {
     said = refusal(() => key("1,{row.replace("_", "{symbol}")},"))
     expect (symbol, said.starts_with("2: ")) == (symbol, true)
   }

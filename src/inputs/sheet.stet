@@ -2,7 +2,8 @@
 // files, so here and in each file's own reader, a mistake is refused and never skipped.
 import csv
 import unicode
-import ../tamil
+import ../characters { is_invisible }
+import ../names { name_key }
 
 // A mistake in a file, in words for the editor.
 pub data Problem { line: Size, message: Text }
@@ -30,7 +31,7 @@ pub fn Sheet.read(text: Str) -> Sheet {
     fail uneven.problem("a row has a different number of cells than the header")
   }
 
-  Sheet { headings, keys: headings.cells.map(heading => tamil.name_key(heading)), rows }
+  Sheet { headings, keys: headings.cells.map(heading => name_key(heading)), rows }
 }
 
 fn filled_rows(text: Str) -> List<Row> {
@@ -61,7 +62,7 @@ fn swallows_rows(cell: Str, columns: Size) -> Bool {
 
 fn is_empty_cell(cell: Str) -> Bool {
   for char in cell.chars {
-    if not tamil.is_invisible(char) { return false }
+    if not is_invisible(char) { return false }
   }
 
   true
@@ -69,7 +70,7 @@ fn is_empty_cell(cell: Str) -> Bool {
 
 // Only a heading that's looked for has to be unique.
 pub fn Sheet.find_column(self, heading: Str) -> Size? {
-  key = tamil.name_key(heading)
+  key = name_key(heading)
   at = try @keys.find(key)
   if @keys[at + 1..].has(key) {
     fail @headings.problem("two columns are headed \"{heading}\"")
