@@ -1,6 +1,7 @@
 // Tells who a typed subscriber number belongs to.
 import unicode
 import ./characters { is_invisible }
+import ./symbol_marks { without_symbol_marks }
 import ./tamil
 
 // A subscription number. Only `Subscriber.read` makes one, so that typing a number another way
@@ -65,7 +66,7 @@ fn with_ascii_symbols(text: Str) -> Text {
 
   // Composing first keeps a symbol from taking a mark that only follows it.
   var plain = ""
-  for char in tamil.without_symbol_marks(unicode.nfc(text).char_list()) {
+  for char in without_symbol_marks(unicode.nfc(text).char_list()) {
     plain.push_char(if unicode.is_punctuation_or_symbol(char) { '`' } else { char })
   }
 

@@ -3,7 +3,8 @@ part proofs/tamil
 
 import unicode
 import unicode/forms
-import ./characters { is_ignored, is_in_tamil_block, is_invisible, is_mark, is_sign, is_tamil }
+import ./characters { is_ignored, is_invisible, is_mark, is_sign, is_tamil }
+import ./symbol_marks { without_symbol_marks }
 
 // What fills one square of the grid: a base character with all of its signs, such as கொ or ழ்.
 pub type Letter = List<Char>
@@ -125,51 +126,6 @@ pub proof fn tamil_signs_are_marks(char: Char) {
   }
 
   claim if char is 'ஃ'..='ஹ' { not is_mark(char) }
-}
-
-// Some symbols decompose into a base and marks, as ≠ does into = and a stroke.
-data SymbolPart { base: Char, mark: Char }
-
-const symbol_parts: List<SymbolPart> = find_symbol_parts()
-
-fn find_symbol_parts() -> List<SymbolPart> {
-  ranges = unicode.category_ranges("S") else panic("S is a category")
-  var parts = List<SymbolPart>()
-  for range in ranges.chunks(2) {
-    for code in range[0]..=range[1] {
-      symbol = Char.of(u32(code)) else panic("a symbol is a character")
-      chars = unicode.nfd("{symbol}").char_list()
-      for mark in chars[1..] { parts.push(SymbolPart { base: chars[0], mark }) }
-    }
-  }
-
-  parts
-}
-
-// Before the answer's first letter there's no `base`, and any symbol's mark will do. Otherwise,
-// typing = before an answer that began with a stroke would make ≠, and change its marks.
-fn is_part_of_symbol(char: Char, base: Char?) -> Bool {
-  claim if is_ignored(char) or is_tamil(Int(char)) { not result }
-
-  not is_in_tamil_block(char)
-    and not is_ignored(char)
-    and symbol_parts.any(part => part.mark == char and (base is none or base == part.base))
-}
-
-// Leaves just the base of each decomposed symbol, which is then ignored like any other.
-pub fn without_symbol_marks(chars: [Char]) -> List<Char> {
-  claim if every char in chars { is_ignored(char) or is_tamil(Int(char)) } { result == chars }
-
-  if not chars.any(char => is_part_of_symbol(char, none)) { return chars }  // The usual case.
-  var kept = List<Char>(), base: Char? = none
-  for char in chars {
-    if is_part_of_symbol(char, base) { continue }
-    kept.push(char)
-    if is_sign(char) or is_invisible(char) { continue }
-    if base is not none or not is_ignored(char) { base = char }
-  }
-
-  kept
 }
 
 fn without_ignored(chars: [Char]) -> Text {
