@@ -28,11 +28,20 @@ pub fn Subscriber.read(typed: Str) -> Subscriber? {
   Subscriber { number: tamil.compose(number[zeros..]) }
 }
 
-// Whether a spreadsheet has rounded it, as to 9.19877E+11, whatever its decimal mark.
-pub fn is_rounded(typed: Str) -> Bool {
-  if not typed.has('+') { return false }
-  if typed.upper_ascii().contains("E+") and typed.to_float() is not none { return true }  // 9.E+11
+// Whether a spreadsheet has cut a long number down to its first digits, as in 9.19877E+11.
+pub fn is_abbreviated(typed: Str) -> Bool {
+  typed.has('+') and (is_float_with_exponent(typed) or has_exponent_between_digits(typed))
+}
 
+// The scan below misses 9.E+11, which has no digit right before its E. That form only counts when
+// it's the whole cell, so S9.E+11 is still a subscriber's number.
+fn is_float_with_exponent(typed: Str) -> Bool {
+  typed.upper_ascii().contains("E+") and typed.to_float() is not none
+}
+
+// Looks for a digit, E+ and a digit anywhere, so that neither a decimal comma nor anything pasted
+// beside the number hides it.
+fn has_exponent_between_digits(typed: Str) -> Bool {
   visible = unicode.split_where(typed, is_invisible).join("")
   var is_in_exponent = false
   for part in visible.split('+') {

@@ -10,7 +10,7 @@ pub fn read_subscriber(row: Row, column: Size) -> Subscriber? {
   typed = row.cells[column]
 
   // Every number that begins with the same digits would be taken for one subscriber.
-  if subscribers.is_rounded(typed) {
+  if subscribers.is_abbreviated(typed) {
     fail row.problem("a spreadsheet has rounded the subscriber number to {typed}")
   }
 
