@@ -1,4 +1,6 @@
 // Carries the fund from one contest to the next, and ranks the subscribers over all of them.
+part proofs/season
+
 import ./contest { Contest, Outcome, Player }
 import ./prizes { Rupees }
 import ./subscribers { Subscriber }
@@ -84,12 +86,6 @@ pub fn Season.standings(self) -> List<Standing> {
   with_ranks(sorted)
 }
 
-spec fn has_totals(totals: Map<Subscriber, Standing>, players: [Player]) -> Bool {
-  (every subscriber, total in totals { total.subscriber == subscriber and total.adds_up(players) })
-    and (every player in players { totals.has(player.subscriber) })
-    and totals.values().sum(total => total.won) == players.sum(player => player.prize)
-}
-
 fn add_up(outcomes: [Outcome]) -> List<Standing> {
   claim are_totals(result, all_players(outcomes))
   claim result.sum(total => total.won)
@@ -133,16 +129,4 @@ fn with_ranks(take sorted: List<Standing>) -> List<Standing> {
   }
 
   sorted
-}
-
-// Nothing calls this: it's a proof. The seasons stay equal, so it also covers every later contest.
-pub fn withdrawn_clues_change_no_standing(so_far: Season, a: Contest, b: Contest) -> Bool {
-  proved require a.counts_the_same_as(b), a.terms.added <= Int.max_value() - so_far.funds
-  claim succeeds and result
-
-  var mine = copy so_far, yours = copy so_far
-  mine.play(a)
-  yours.play(b)
-  proof contest.withdrawn_clues_change_no_prize(a, b, so_far.carryover)
-  mine == yours and mine.standings() == yours.standings()
 }
