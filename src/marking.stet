@@ -1,4 +1,6 @@
 // Marks answers against the editor's key.
+part proofs/marking
+
 import ./tamil { Word }
 
 // All that earns a clue's full marks. The first word is the printed answer, and the rest are other
@@ -72,10 +74,4 @@ pub fn score(clues: [Clue], answers: [Word]) -> Int {
   var total = 0
   for at, clue in clues { total += clue.marks(answers[at]) }
   total
-}
-
-pub proof fn withdrawn_clues_change_no_score(clues: [Clue], mine: [Word], yours: [Word]) {
-  require mine.size == clues.size, yours.size == clues.size
-  require every at, clue in clues { clue.ruling is :withdrawn or mine[at] == yours[at] }
-  claim score(clues, mine) == score(clues, yours)
 }

@@ -49,33 +49,6 @@ pub fn Word.text(self, between: Str = "") -> Text {
   text
 }
 
-// Unicode calls two texts equivalent if they have the same decomposition.
-pub proof fn equivalent_encodings_are_one_word(a: Str, b: Str) {
-  require unicode.nfd(a) == unicode.nfd(b)
-  claim Word(a) == Word(b)
-}
-
-// Two texts that differ in one vowel sign are different words, wherever it is and however each is
-// stored.
-pub proof fn another_sign_is_another_word(
-  a: Str,
-  b: Str,
-  before: [Int],
-  after: [Int],
-  mine: Char,
-  yours: Char,
-) {
-  require is_tamil_text(a), is_tamil_text(b), Word(a) returns _, Word(b) returns _
-  require is_tamil_sign(Int(mine)), is_tamil_sign(Int(yours)), mine != yours
-  require decomposed(utf8_chars(a)) == before + decomposed([Int(mine)]) + after
-  require decomposed(utf8_chars(b)) == before + decomposed([Int(yours)]) + after
-  claim Word(a) != Word(b)
-
-  sign_decomposes(Int(mine))
-  sign_decomposes(Int(yours))  // Different signs have different halves, which `Word.new` keeps.
-  signs_differ(before, after, halves(Int(mine)), halves(Int(yours)))
-}
-
 spec fn codes(chars: [Char]) -> [Int] { chars.map(char => Int(char)) }
 
 spec fn decomposed(text: [Int]) -> [Int] {
@@ -117,16 +90,6 @@ pub fn is_in_alphabet(letter: [Char]) -> Bool {
 }
 
 fn is_whole_sign(char: Char) -> Bool { char is '\u{bbe}'..='\u{bcd}' and is_sign(char) }
-
-// This checks Unicode's tables against the Tamil block, so the claims below don't rest on them.
-pub proof fn tamil_signs_are_marks(char: Char) {
-  claim if char is '\u{bbe}'..='\u{bc2}' | '\u{bc6}'..='\u{bc8}' | '\u{bca}'..='\u{bcd}'
-      | '\u{bd7}' {
-    is_mark(char)
-  }
-
-  claim if char is 'ஃ'..='ஹ' { not is_mark(char) }
-}
 
 fn without_ignored(chars: [Char]) -> Text {
   claim utf8_chars(result) == codes(chars.filter(char => not is_ignored(char)))
