@@ -49,7 +49,7 @@ pub fn withdrawn_clues_change_no_counting(
 }
 
 // Nothing calls this either. `b` is never sent the entry that `a` sets aside, and they stay alike.
-// The proofs for withdrawn clues then give them the same prizes, standings and wrong answers.
+// The `only_what_counts_decides` proofs then give them the same results.
 pub fn entries_set_aside_change_no_counting(
   edit a: Contest,
   b: Contest,
@@ -62,7 +62,7 @@ pub fn entries_set_aside_change_no_counting(
   a.mail.add(sender, entry)
 }
 
-pub proof fn withdrawn_clues_change_no_prize(a: Contest, b: Contest, brought_forward: Rupees) {
+pub proof fn only_what_counts_decides_prizes(a: Contest, b: Contest, brought_forward: Rupees) {
   require a.counts_the_same_as(b), a.terms.added <= Int.max_value() - brought_forward
   require a.judge(brought_forward) returns _, b.judge(brought_forward) returns _
   claim a.judge(brought_forward) == b.judge(brought_forward)
@@ -73,7 +73,7 @@ pub proof fn withdrawn_clues_change_no_prize(a: Contest, b: Contest, brought_for
   prove every at in 0..mine.size {
     mine[at].score == yours[at].score and mine[at].name == yours[at].name
   } by {
-    withdrawn_clues_change_no_player(
+    only_what_counts_decides_a_player(
       a.clues,
       a.mail.bundles.values()[at],
       b.mail.bundles.values()[at],
@@ -83,7 +83,7 @@ pub proof fn withdrawn_clues_change_no_prize(a: Contest, b: Contest, brought_for
   prove mine.map(player => player.score) == yours.map(player => player.score)
 }
 
-proof fn withdrawn_clues_change_no_player(clues: [Clue], a: Bundle, b: Bundle) {
+proof fn only_what_counts_decides_a_player(clues: [Clue], a: Bundle, b: Bundle) {
   require count_the_same(clues, a, b)
   claim a.name() == b.name()
   claim if best_score(clues, a) returns mine and best_score(clues, b) returns yours {

@@ -1,7 +1,8 @@
-// Proves that the wrong answers depend only on what counts.
+// Proves that the wrong answers depend only on what counts, as `Contest.counts_the_same_as`
+// defines it.
 part of mistakes
 
-pub proof fn withdrawn_clues_change_no_mistake(a: Contest, b: Contest) {
+pub proof fn only_what_counts_decides_wrong_answers(a: Contest, b: Contest) {
   require a.counts_the_same_as(b), by_clue(a) returns _, by_clue(b) returns _
   claim by_clue(a) == by_clue(b)
 
