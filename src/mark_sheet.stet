@@ -9,43 +9,34 @@ import ./report
 import ./subscribers { Subscriber }
 
 pub fn for_subscriber(results: Results, typed: Str) -> Text {
-  wanted = Subscriber.read(typed)
-  if wanted is some(subscriber) and set_aside_sheet(results.week, subscriber) is some(sheet) {
-    return sheet
+  week = results.week
+  no_entry = BadInput { message: "{typed} has no entry in {week.terms.name}" }
+  subscriber = Subscriber.read(typed) else fail no_entry
+
+  // A contest has one date, so either all of a number's entries are set aside or none is.
+  set_aside = week.mail.set_aside.filter(one => one.sender == subscriber)
+  if not set_aside.is_empty() {
+    reasons = set_aside.map(one => about(one.entry, "is set aside: {one.reason.label}"))
+    return lay_out(week, subscriber, [], reasons)
   }
 
-  player = results.outcome().players.first_where(other => other.subscriber == wanted)
-    else fail BadInput { message: "{typed} has no entry in {results.week.terms.name}" }
-  bundle = results.week.mail.bundles.get(player.subscriber) else panic("every player has entered")
-
-  summary: List<List<Text>> = [
-    ["Contest", results.week.terms.name],
-    ["Subscriber", player.subscriber.number],
-    ["Score", "{player.score}"],
-    ["Prize", report.rupees(player.prize)],
-  ]
-  var parts: List<Text> = [unicode.format_table(summary, [])]
-  for entry in bundle.counted { parts.push(marked_entry(results.week.clues, entry)) }
-  for entry in bundle.over_limit {
-    parts.push("The entry on line {entry.line} is over the limit\n")
-  }
-
-  parts.join("\n")
+  player = results.outcome().players.first_where(other => other.subscriber == subscriber)
+    else fail no_entry
+  bundle = week.mail.bundles.get(subscriber) else panic("every player has entered")
+  totals: List<List<Text>> = [["Score", "{player.score}"], ["Prize", report.rupees(player.prize)]]
+  entries = bundle.counted.map(entry => marked_entry(week.clues, entry))
+    + bundle.over_limit.map(entry => about(entry, "is over the limit"))
+  lay_out(week, subscriber, totals, entries)
 }
 
-// A contest has one date, so either all of a number's entries are set aside or none is.
-fn set_aside_sheet(week: Contest, subscriber: Subscriber) -> Text? {
-  sent = week.mail.set_aside.filter(one => one.sender == subscriber)
-  if sent.is_empty() { return none }
-
-  summary: List<List<Text>> = [["Contest", week.terms.name], ["Subscriber", subscriber.number]]
-  var parts: List<Text> = [unicode.format_table(summary, [])]
-  for one in sent {
-    parts.push("The entry on line {one.entry.line} is set aside: {one.reason.label}\n")
-  }
-
-  parts.join("\n")
+// A summary that ends with the rows of `totals`, and then a paragraph for each entry.
+fn lay_out(week: Contest, subscriber: Subscriber, totals: [List<Text>], entries: [Text]) -> Text {
+  var summary: List<List<Text>> = [["Contest", week.terms.name], ["Subscriber", subscriber.number]]
+  summary.extend(totals)
+  "{unicode.format_table(summary, [])}\n{entries.join("\n")}"
 }
+
+fn about(entry: Entry, verdict: Str) -> Text { "The entry on line {entry.line} {verdict}\n" }
 
 fn marked_entry(clues: [Clue], entry: Entry) -> Text {
   var rows: List<List<Text>> = [["Clue", "Marks", "Letters"]]
@@ -60,5 +51,5 @@ fn marked_entry(clues: [Clue], entry: Entry) -> Text {
   }
 
   score = marking.score(clues, entry.answers)
-  "The entry on line {entry.line} scores {score}\n{unicode.format_table(rows, [])}"
+  about(entry, "scores {score}") + unicode.format_table(rows, [])
 }
