@@ -2,28 +2,19 @@
 import csv
 import printf
 import ./contest { Contest }
+import ./csv_list
 import ./mailbag { Uncounted }
 import ./marking { Clue }
 
 const headings: List<Text> = ["line", "subscriber", "name", "score", "reason"]
 
-// Readers typed the names, so neither a terminal nor a spreadsheet may act on them.
 pub fn as_csv(week: Contest) -> Text {
-  // After the headings, each uncounted entry's row is written once, and no other row is.
-  claim csv.Writer.write_row.calls.size == 1 + week.mail.uncounted().size
-  claim before csv.Writer.write_row(_, written) {
-    line = csv.Writer.write_row.calls.size
-    if line == 0 {
-      written == headings
-    } else {
-      week.mail.uncounted().get(line - 1) is some(listed) and written == cells(week.clues, listed)
-    }
+  claim csv_list.has_written(week.mail.uncounted().size)
+  claim before csv.Writer.write_row(_, row) {
+    csv_list.is_next(row, headings, week.mail.uncounted().map(one => cells(week.clues, one)))
   }
 
-  var writer = csv.Writer.for_people(',', line_ending: :lf)
-  writer.write_row(headings)
-  for listed in week.mail.uncounted() { writer.write_row(cells(week.clues, listed)) }
-  writer.take_text()
+  csv_list.write(headings, week.mail.uncounted(), one => cells(week.clues, one))
 }
 
 fn cells(clues: [Clue], listed: Uncounted) -> List<Text> {

@@ -2,6 +2,7 @@
 import csv
 import printf
 import ./contest { Outcome, Player }
+import ./csv_list
 
 const headings: List<Text> = ["subscriber", "name", "score", "prize"]
 
@@ -22,23 +23,13 @@ pub fn to_pay(outcome: Outcome) -> List<Player> {
   winners
 }
 
-// Readers typed the names, so neither a terminal nor a spreadsheet may act on them.
 pub fn as_csv(outcome: Outcome) -> Text {
-  // After the headings, each winner's row is written once, and no other row is.
-  claim csv.Writer.write_row.calls.size == 1 + to_pay(outcome).size
-  claim before csv.Writer.write_row(_, written) {
-    line = csv.Writer.write_row.calls.size
-    if line == 0 {
-      written == headings
-    } else {
-      to_pay(outcome).get(line - 1) is some(winner) and written == cells(winner)
-    }
+  claim csv_list.has_written(to_pay(outcome).size)
+  claim before csv.Writer.write_row(_, row) {
+    csv_list.is_next(row, headings, to_pay(outcome).map(cells))
   }
 
-  var writer = csv.Writer.for_people(',', line_ending: :lf)
-  writer.write_row(headings)
-  for winner in to_pay(outcome) { writer.write_row(cells(winner)) }
-  writer.take_text()
+  csv_list.write(headings, to_pay(outcome), cells)
 }
 
 fn cells(winner: Player) -> List<Text> {
