@@ -1,4 +1,4 @@
-// Proves that a withdrawn clue earns nothing, whatever was written for it.
+// Proves that what was written for a withdrawn clue changes no score.
 part of marking
 
 pub proof fn withdrawn_clues_change_no_score(clues: [Clue], mine: [Word], yours: [Word]) {
