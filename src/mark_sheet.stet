@@ -16,7 +16,10 @@ pub fn for_subscriber(results: Results, typed: Str) -> Text {
   // A contest has one date, so either all of a number's entries are set aside or none is.
   set_aside = week.mail.set_aside.filter(one => one.sender == subscriber)
   if not set_aside.is_empty() {
-    reasons = set_aside.map(one => about(one.entry, "is set aside: {one.reason.label}"))
+    reasons = set_aside.map(one => {
+      "The entry on line {one.entry.line} is set aside: {one.reason.label}\n"
+    })
+
     return lay_out(week, subscriber, [], reasons)
   }
 
@@ -24,19 +27,26 @@ pub fn for_subscriber(results: Results, typed: Str) -> Text {
     else fail no_entry
   bundle = week.mail.bundles.get(subscriber) else panic("every player has entered")
   totals: List<List<Text>> = [["Score", "{player.score}"], ["Prize", report.rupees(player.prize)]]
-  entries = bundle.counted.map(entry => marked_entry(week.clues, entry))
-    + bundle.over_limit.map(entry => about(entry, "is over the limit"))
+  var entries = bundle.counted.map(entry => marked_entry(week.clues, entry))
+  for entry in bundle.over_limit {
+    entries.push("The entry on line {entry.line} is over the limit\n")
+  }
+
   lay_out(week, subscriber, totals, entries)
 }
 
 // A summary that ends with the rows of `totals`, and then a paragraph for each entry.
-fn lay_out(week: Contest, subscriber: Subscriber, totals: [List<Text>], entries: [Text]) -> Text {
+fn lay_out(
+  week: Contest,
+  subscriber: Subscriber,
+  totals: [List<Text>],
+  take paragraphs: List<Text>,
+) -> Text {
   var summary: List<List<Text>> = [["Contest", week.terms.name], ["Subscriber", subscriber.number]]
   summary.extend(totals)
-  "{unicode.format_table(summary, [])}\n{entries.join("\n")}"
+  paragraphs.insert(0, unicode.format_table(summary, []))
+  paragraphs.join("\n")
 }
-
-fn about(entry: Entry, verdict: Str) -> Text { "The entry on line {entry.line} {verdict}\n" }
 
 fn marked_entry(clues: [Clue], entry: Entry) -> Text {
   var rows: List<List<Text>> = [["Clue", "Marks", "Letters"]]
@@ -51,5 +61,5 @@ fn marked_entry(clues: [Clue], entry: Entry) -> Text {
   }
 
   score = marking.score(clues, entry.answers)
-  about(entry, "scores {score}") + unicode.format_table(rows, [])
+  "The entry on line {entry.line} scores {score}\n{unicode.format_table(rows, [])}"
 }
