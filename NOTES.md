@@ -37,8 +37,8 @@ These are the rules that neither SPEC.md nor README.md gives.
   typed before it. Anywhere else, a mark that isn't part of a symbol is kept.
 
 ### Subscribers
-- Numbers match whatever their case, spaces, invisible characters, encoding or script of digits, and
-  a plain number's leading zeros are dropped. They're printed in that form.
+- Numbers match whatever their case, spaces, invisible characters, encoding or script of digits.
+  They're printed as they're matched, so `s-௧` is printed as S1 and `042` as 42.
 - A number that's nothing but punctuation, symbols or invisible characters is no number. `marks`
   can't be asked about such entries, so only `uncounted` shows them.
 - The roll's last name for a number is used whichever period its row is for, and a row with no name
@@ -73,4 +73,4 @@ These are the rules that neither SPEC.md nor README.md gives.
 - Wrong answers are counted by people, from one contest's counted entries. Someone is fooled if any
   of their entries is wrong, and blank if all of them leave the clue empty.
 - The lists of winners and uncounted entries have no ' before a subscriber number, and no byte-order
-  mark. For a spreadsheet, import them as UTF-8, with that column as text.
+  mark.

@@ -15,6 +15,10 @@ Each command is about the season's last contest, unless `--contest` names anothe
 output is in [test/example-report.txt](test/example-report.txt). The exit code is 1 for a mistake in
 the input, 2 for a wrong command line, and 3 if the output couldn't be written.
 
+To open the list of winners in a spreadsheet, import it as UTF-8, with the `subscriber` column as
+text. Otherwise the spreadsheet may round a long number, or take 12-3 for a date. A line break or a
+tab inside a name is printed as � (U+FFFD), so correct such a name before you write the cheque.
+
 ## A season's files
 
 A season is a folder of CSV files in UTF-8, like [example/](example). Columns are found by their
@@ -45,7 +49,8 @@ that the editor allows. Put `|` between them.
 ## Round sums
 
 `round_to` is a whole number of rupees, 1 or more. With no such column, or an empty cell, it's 1.
-Anything else stops the run, even in a contest after the one that `--contest` names.
+Anything else stops the run, even in a contest after the one that `--contest` names. A misspelled
+heading, such as `round to`, is ignored like any other unknown column, so prizes aren't rounded.
 
 Each prize is worked out in whole rupees, and then rounded to the nearest multiple. Halfway goes up,
 so with 10, ₹42 becomes ₹40 and ₹75 becomes ₹80. That's the prize in every output, and in working
@@ -93,9 +98,21 @@ The run stops if the roll can't be read, lacks a column or has no subscribers, o
 date, `until` before `from`, a missing or rounded number, or `??` in its name. So it does for a
 contest with a bad date or none, and for damage in an entry, even one that would be set aside.
 
-The roll has limits:
-- **Keep a lapsed subscriber's row.** Every run judges the season from its start, so removing the
-  row changes earlier results, and what they carried over. Fill in `until` instead.
+Every run judges the season from its start, with the roll as it is today. If the roll no longer
+covers a past winner, the prize that they were already paid goes back in the fund, and is paid out
+again. So take care in these three cases:
+- **When a subscription lapses,** fill in `until`, and keep the row.
+- **When a reader renews,** add a new row, or move `until` later if there was no gap. Never type
+  over `from`.
+- **When you start a roll in mid-season,** give everyone who has entered so far a row that covers
+  those weeks, even if they've since left. Then check that `report` still shows the same carryover.
+  Or else wait, and start the roll with the next season.
+
+The roll has other limits:
+- **A reissued number has its last holder's name,** even in earlier weeks. Give a new subscriber a
+  new number, at least until the season ends.
+- **`042` and `42` are one subscriber,** even if the roll has a row for each, since a plain number's
+  leading zeros are dropped. They share an entry limit, and the later row's name.
 - **A number mistyped as another subscriber's is taken as theirs.** It uses one of their entries,
   and they get whatever it wins.
 - A file with any other name isn't a roll. If the report has no `Set aside` line, none was read.
