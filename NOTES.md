@@ -46,9 +46,8 @@ These are the rules that neither SPEC.md nor README.md gives.
   entries, and the standings use the latest contest that gives one.
 
 ### The files
-- A mistake in any file, such as the wrong number of cells, stops the run with no results. So does
-  an entry with no number, if there's no roll, and one that has lost its Tamil, even if it's over
-  the limit.
+- A row with the wrong number of cells stops the run. So does an entry with no number, if there's no
+  roll, and one that has lost its Tamil, even if it's over the limit.
 - A zero byte is reported before any other mistake in its file, unless what comes before it isn't
   UTF-8.
 - Empty rows are skipped. A row with nothing but an answer to a withdrawn clue isn't empty, but is
